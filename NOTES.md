@@ -1,0 +1,14 @@
+# Notes
+
+## Open questions
+- SPEC.md gives a circle's radius no unit. It's in meters along the ground, on a sphere of the Earth's mean radius.
+- SPEC.md names no finest level. It's 29, where a cell is about 2 cm across, so that every cell's number is positive in a signed 64-bit column.
+
+## Rules that must always hold
+1. A position has exactly one cell at each level, however it's written, and that cell is inside its cell at the level above.
+2. A cell has one number, and the cells inside it have the numbers in one range, so a scan of a sorted table finds them all and nothing else.
+3. A cell has four different neighbors, each shares an edge with it, and each has it as a neighbor.
+4. A covering never leaves out a place that's in the circle.
+5. A covering never has more cells than my budget.
+6. A covering never overlaps itself, so I never find a place twice.
+7. If a cell is marked as inside, every place in it is in the circle.
