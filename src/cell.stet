@@ -1,0 +1,130 @@
+// Cells and their numbers.
+//
+// From the top, a number's bits are three for the face, two for each quartering, and then a single
+// 1 followed by zeros. That puts a cell's number in the middle of the numbers of the cells inside
+// it.
+
+pub const max_level = 29
+
+// Level 0 is a whole face, and each level after it quarters the one before.
+pub type Level = Int where 0 <= it <= max_level
+pub type Face = Int where 0 <= it <= 5
+type Quarter = Int where 0 <= it <= 3
+
+const face_shift = 2 * max_level + 1
+
+// The places where a number's last 1 can be, one for each level.
+const level_marks = 0x0555_5555_5555_5555
+
+pub type Cell { pub readonly id: Int } where is_cell_id(id)
+
+pub Cell is Equal, Ordered
+
+// Writes the face, and then which child was taken at each level, as in "2/0313".
+pub Cell is Shown {
+  fn text(self) -> Text {
+    var path = "{@face()}/"
+    for level in 1..=@level() { path.add_int((@id >> (face_shift - 2 * level)) & 3) }
+    path
+  }
+}
+
+fn is_cell_id(id: Int) -> Bool { 0 < id < (6 << face_shift) and (id & -id & level_marks) != 0 }
+
+// The last 1 in the number of a cell at this level.
+fn level_mark(level: Level) -> Int { 1 << (2 * (max_level - level)) }
+
+// Returns none if no cell has this number.
+pub fn Cell.from_id(id: Int) -> Cell? {
+  claim if result is some(cell) { cell.id == id }
+
+  if is_cell_id(id) { Cell { id } } else { none }
+}
+
+// Returns the cell at level 0 that is this whole face.
+pub fn Cell.of_face(face: Face) -> Cell {
+  claim result.face() == face and result.level() == 0
+
+  Cell { id: (face << face_shift) + level_mark(0) }
+}
+
+pub fn Cell.face(self) -> Face { @id >> face_shift }
+
+pub fn Cell.level(self) -> Level { max_level - u64(@id).trailing_zeros() / 2 }
+
+// This cell and the cells inside it are exactly those numbered from `first_id` to `last_id`.
+pub fn Cell.first_id(self) -> Int { @id - (@id & -@id) + 1 }
+
+pub fn Cell.last_id(self) -> Int { @id + (@id & -@id) - 1 }
+
+// Says whether `other` is this cell or is inside it.
+pub fn Cell.contains(self, other: Cell) -> Bool { @first_id() <= other.id <= @last_id() }
+
+// Two cells overlap only if one contains the other. Sharing an edge doesn't count.
+pub fn Cell.overlaps(self, other: Cell) -> Bool {
+  claim result == (@contains(other) or other.contains(self))
+
+  @first_id() <= other.last_id() and other.first_id() <= @last_id()
+}
+
+// Returns the cell at `level` that contains this one, which is itself at its own level. Returns
+// none if `level` is finer than that.
+pub fn Cell.ancestor(self, level: Level) -> Cell? {
+  claim (result is none) == (level > @level())
+  claim if result is some(above) { above.level() == level and above.contains(self) }
+
+  if level > @level() { return none }
+  mark = level_mark(level)
+  Cell { id: (@id & -mark) | mark }
+}
+
+// Returns none for a whole face.
+pub fn Cell.parent(self) -> Cell? {
+  claim (result is none) == (@level() == 0)
+  claim if result is some(parent) { parent.level() == @level() - 1 and parent.contains(self) }
+
+  @ancestor(try Level.of(@level() - 1))
+}
+
+// Returns the four quarters in the order of their numbers, or none at the finest level.
+pub fn Cell.children(self) -> [Cell; 4]? {
+  claim (result is none) == (@level() == max_level)
+  claim if result is some(children) {
+    every child in children { child.level() == @level() + 1 and child.parent() == self }
+  }
+
+  claim if result is some(children) { divides(self, children) }
+
+  if @level() == max_level { return none }
+  [@child(0), @child(1), @child(2), @child(3)]
+}
+
+fn Cell.child(self, quarter: Quarter) -> Cell {
+  require @level() < max_level
+
+  claim result.level() == @level() + 1 and result.parent() == self
+  claim result.first_id() == @first_id() + quarter * @quarter_span()
+  claim result.last_id() == result.first_id() + @quarter_span() - 2
+  claim @last_id() == @first_id() + 4 * @quarter_span() - 2
+
+  mark = (@id & -@id) >> 2
+  Cell { id: @id + (2 * quarter - 3) * mark }
+}
+
+spec fn Cell.quarter_span(self) -> Int { (@id & -@id) >> 1 }
+
+// The quarters' ranges follow one another from one end of the whole's to the other. The finest
+// cells have the odd numbers, so a step of 2 leaves none of them out.
+pub spec fn divides(whole: Cell, quarters: [Cell; 4]) -> Bool {
+  quarters[0].first_id() == whole.first_id()
+    and quarters[1].first_id() == quarters[0].last_id() + 2
+    and quarters[2].first_id() == quarters[1].last_id() + 2
+    and quarters[3].first_id() == quarters[2].last_id() + 2
+    and quarters[3].last_id() == whole.last_id()
+}
+
+pub proof fn a_number_reads_back(cell: Cell) { claim Cell.from_id(cell.id) == cell }
+
+pub proof fn a_range_holds_just_the_descendants(cell: Cell, other: Cell) {
+  claim (cell.first_id() <= other.id <= cell.last_id()) == (other.ancestor(cell.level()) == cell)
+}

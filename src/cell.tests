@@ -1,0 +1,48 @@
+import ./samples { Descent, all_cells, children_of }
+
+expect Cell.of_face(0).id == 0x0400_0000_0000_0000
+expect Cell.of_face(0).first_id() == 1
+expect Cell.of_face(5).last_id() == 0x2fff_ffff_ffff_ffff
+expect Cell.of_face(3).parent() is none
+expect "{Cell.of_face(3)}" == "3/"
+expect "{Descent { face: 2, level: 4, turns: 0b11_01_11_00 }.cell()}" == "2/0313"
+
+test "a number that no cell has is refused" {
+  id = each(0, -1, 2, 8, 1 << 59, (6 << 59) + 1, Int.min_value(), Int.max_value())
+  expect Cell.from_id(id) is none
+}
+
+test "a cell reads back from its number" (descent: Descent) {
+  cell = descent.cell()
+  expect Cell.from_id(cell.id) == cell
+  expect cell.face() == descent.face and cell.level() == descent.level
+}
+
+test "a cell is the parent of its children" (descent: Descent) {
+  cell = descent.cell()
+  if cell.level() == max_level {
+    expect cell.children() is none
+    return
+  }
+
+  for child in children_of(cell) {
+    expect child.parent() == cell
+    expect child.ancestor(cell.level()) == cell and cell.ancestor(child.level()) is none
+  }
+}
+
+test "a cell contains those whose way down passes through it" {
+  cells = all_cells(0) + all_cells(1) + all_cells(2)
+  for a in cells {
+    for b in cells {
+      expect a.contains(b) == "{b}".starts_with("{a}")
+      expect a.overlaps(b) == ("{b}".starts_with("{a}") or "{a}".starts_with("{b}"))
+    }
+  }
+}
+
+test "cells sort by their numbers, and can be keys" {
+  cells = all_cells(3)
+  expect cells.reversed().sorted() == cells
+  expect Set.of(cells).size == 6 * 64
+}
