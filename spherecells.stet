@@ -3,9 +3,10 @@
 pub module
 
 import ./src/cell
+import ./src/square
 
-pub const max_level = cell.max_level
+pub const max_level = square.max_level
 
 pub type Cell = cell.Cell
-pub type Face = cell.Face
-pub type Level = cell.Level
+pub type Face = square.Face
+pub type Level = square.Level

@@ -3,12 +3,11 @@
 // From the top, a number's bits are three for the face, two for each quartering, and then a single
 // 1 followed by zeros. That puts a cell's number in the middle of the numbers of the cells inside
 // it.
+part cell_laws
 
-pub const max_level = 29
+import ./curve
+import ./square { Face, Level, Square, max_level }
 
-// Level 0 is a whole face, and each level after it quarters the one before.
-pub type Level = Int where 0 <= it <= max_level
-pub type Face = Int where 0 <= it <= 5
 type Quarter = Int where 0 <= it <= 3
 
 const face_shift = 2 * max_level + 1
@@ -123,8 +122,40 @@ pub spec fn divides(whole: Cell, quarters: [Cell; 4]) -> Bool {
     and quarters[3].last_id() == whole.last_id()
 }
 
-pub proof fn a_number_reads_back(cell: Cell) { claim Cell.from_id(cell.id) == cell }
+// The curve starts swapped on every other face, so that it runs on from each face to the next.
+fn starts_swapped(face: Face) -> Bool { face % 2 == 1 }
 
-pub proof fn a_range_holds_just_the_descendants(cell: Cell, other: Cell) {
-  claim (cell.first_id() <= other.id <= cell.last_id()) == (other.ancestor(cell.level()) == cell)
+internal fn Cell.square(self) -> Square {
+  claim result.face == @face() and result.level == @level()
+
+  face = @face()
+  level = @level()
+  (column, row) = curve.place_of(@rank(), starts_swapped(face))
+  Square { face, level, column: column >> (max_level - level), row: row >> (max_level - level) }
+}
+
+internal fn Cell.of_square(square: Square) -> Cell {
+  claim result.square() == square
+
+  height = max_level - square.level
+  (column, row) = (square.column << height, square.row << height)
+  is_swapped = starts_swapped(square.face)
+  rank = curve.rank_of(column, row, is_swapped)
+  cell = Cell.of_rank(square.face, square.level, rank)
+  proof curve.a_place_reads_back(column, row, is_swapped)
+  proof curve.a_square_is_one_run(cell.rank(), rank, is_swapped, height)
+  prove column >> height == square.column and row >> height == square.row
+  cell
+}
+
+// The rank along the curve of one of the finest cells inside this one.
+fn Cell.rank(self) -> curve.Rank { (@id >> 1) & ((1 << (2 * max_level)) - 1) }
+
+// Returns the cell at `level` that contains the finest cell with this rank.
+fn Cell.of_rank(face: Face, level: Level, rank: curve.Rank) -> Cell {
+  claim result.face() == face and result.level() == level
+  claim result.rank() >> (2 * (max_level - level)) == rank >> (2 * (max_level - level))
+
+  mark = level_mark(level)
+  Cell { id: (((face << face_shift) | (rank << 1)) & -mark) | mark }
 }

@@ -46,3 +46,16 @@ test "cells sort by their numbers, and can be keys" {
   expect cells.reversed().sorted() == cells
   expect Set.of(cells).size == 6 * 64
 }
+
+test "a cell reads back from its square" (descent: Descent) {
+  cell = descent.cell()
+  expect Cell.of_square(cell.square()) == cell
+}
+
+test "a cell's children are the quarters of its square" (descent: Descent) {
+  whole = descent.cell().square()
+  children = descent.cell().children() else return
+  places = children.map(child => (child.square().column, child.square().row)).sorted()
+  (x, y) = (2 * whole.column, 2 * whole.row)
+  expect places == [(x, y), (x, y + 1), (x + 1, y), (x + 1, y + 1)]
+}

@@ -1,5 +1,6 @@
 // Makes test inputs from plain numbers, since few random numbers are those of cells.
-import ./cell { Cell, Face, Level }
+import ./cell { Cell }
+import ./square { Face, Level }
 
 // The way down to a cell. Each two bits of `turns` choose a child.
 pub data Descent { face: Face, level: Level, turns: u64 }
