@@ -10,3 +10,4 @@ pub const max_level = square.max_level
 pub type Cell = cell.Cell
 pub type Face = square.Face
 pub type Level = square.Level
+pub type Side = square.Side

@@ -6,7 +6,7 @@
 part cell_laws
 
 import ./curve
-import ./square { Face, Level, Square, max_level }
+import ./square as squares { Face, Level, Side, Square, max_level }
 
 type Quarter = Int where 0 <= it <= 3
 
@@ -120,6 +120,19 @@ pub spec fn divides(whole: Cell, quarters: [Cell; 4]) -> Bool {
     and quarters[2].first_id() == quarters[1].last_id() + 2
     and quarters[3].first_id() == quarters[2].last_id() + 2
     and quarters[3].last_id() == whole.last_id()
+}
+
+// Returns the cell at the same level across one side, which may be on another face.
+pub fn Cell.neighbor(self, side: Side) -> Cell {
+  claim result.level() == @level()
+  claim result.square() == @square().beside(side)
+
+  Cell.of_square(@square().beside(side))
+}
+
+// Returns the cells across the bottom, right, top and left sides.
+pub fn Cell.neighbors(self) -> [Cell; 4] {
+  [@neighbor(:bottom), @neighbor(:right), @neighbor(:top), @neighbor(:left)]
 }
 
 // The curve starts swapped on every other face, so that it runs on from each face to the next.

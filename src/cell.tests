@@ -59,3 +59,39 @@ test "a cell's children are the quarters of its square" (descent: Descent) {
   (x, y) = (2 * whole.column, 2 * whole.row)
   expect places == [(x, y), (x, y + 1), (x + 1, y), (x + 1, y + 1)]
 }
+
+test "a face's neighbors are the faces other than itself and its opposite" {
+  face = each(0..6)
+  expected = [0, 1, 2, 3, 4, 5].filter(other => other % 3 != face % 3)
+  expect Cell.of_face(face).neighbors().map(cell => Int(cell.face())).sorted() == expected
+}
+
+fn expect_mutual_neighbors(cell: Cell) {
+  neighbors = cell.neighbors()
+  expect Set.of(neighbors).size == 4 and not neighbors.has(cell)
+  for neighbor in neighbors {
+    expect neighbor.level() == cell.level() and neighbor.neighbors().has(cell)
+  }
+}
+
+test "a cell has four neighbors that have it as theirs" (descent: Descent) {
+  expect_mutual_neighbors(descent.cell())
+}
+
+test "so do the cells at the cube's edges and corners, at every level" {
+  for level in 0..=max_level {
+    last = (1 << level) - 1
+    for face in 0..6 {
+      for column in [0, last / 3, last] {
+        for row in [0, last / 3, last] {
+          expect_mutual_neighbors(Cell.of_square(Square { face, level, column, row }))
+        }
+      }
+    }
+  }
+}
+
+test "cells that follow one another are neighbors, even from one face to the next" {
+  cells = all_cells(each(0..=4))
+  for at, cell in cells { expect cell.neighbors().has(cells[(at + 1) % cells.size]) }
+}

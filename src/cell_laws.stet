@@ -29,6 +29,41 @@ pub proof fn a_square_has_one_number(a: Cell, b: Cell) {
   a_range_holds_just_the_descendants(b, b)
 }
 
+pub proof fn neighbors_are_mutual(cell: Cell, other: Cell) {
+  claim cell.neighbors().has(other) == other.neighbors().has(cell)
+
+  if cell.neighbors().has(other) { a_neighbor_leads_back(cell, other) }
+  if other.neighbors().has(cell) { a_neighbor_leads_back(other, cell) }
+}
+
+pub proof fn neighbors_differ(cell: Cell, side: Side, other_side: Side) {
+  claim cell.neighbor(side) != cell
+  claim if side != other_side { cell.neighbor(side) != cell.neighbor(other_side) }
+
+  squares.steps_differ(cell.square(), side, other_side)
+}
+
+pub proof fn neighbors_share_an_edge(cell: Cell, side: Side) {
+  claim cell.square().shares_side(side, cell.neighbor(side).square())
+
+  squares.a_step_shares_its_side(cell.square(), side)
+}
+
+proof fn a_neighbor_leads_back(cell: Cell, other: Cell) {
+  require cell.neighbors().has(other)
+
+  claim other.neighbors().has(cell)
+
+  squares.a_step_can_be_undone(cell.square(), :bottom)
+  squares.a_step_can_be_undone(cell.square(), :right)
+  squares.a_step_can_be_undone(cell.square(), :top)
+  squares.a_step_can_be_undone(cell.square(), :left)
+  a_square_has_one_number(cell, other.neighbor(:bottom))
+  a_square_has_one_number(cell, other.neighbor(:right))
+  a_square_has_one_number(cell, other.neighbor(:top))
+  a_square_has_one_number(cell, other.neighbor(:left))
+}
+
 proof fn containing_by_rank(cell: Cell, other: Cell) {
   spec shift = 2 * (max_level - cell.level())
 
