@@ -3,11 +3,15 @@
 pub module
 
 import ./src/cell
+import ./src/position
 import ./src/square
 
+pub const earth_radius = position.earth_radius
 pub const max_level = square.max_level
 
 pub type Cell = cell.Cell
 pub type Face = square.Face
 pub type Level = square.Level
+pub type Position = position.Position
+pub type PositionError = position.PositionError
 pub type Side = square.Side
