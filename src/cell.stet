@@ -5,7 +5,10 @@
 // it.
 part cell_laws
 
+import arrays
 import ./curve
+import ./position { Position }
+import ./projection
 import ./square as squares { Face, Level, Side, Square, max_level }
 
 type Quarter = Int where 0 <= it <= 3
@@ -47,6 +50,15 @@ pub fn Cell.of_face(face: Face) -> Cell {
   Cell { id: (face << face_shift) + level_mark(0) }
 }
 
+// Returns the cell at `level` that a position is in. A position on an edge is in just one of the
+// cells that meet there.
+pub fn Cell.at(position: Position, level: Level = max_level) -> Cell {
+  claim result.level() == level
+
+  // Only the finest level uses floats, so rounding can't make two levels disagree.
+  Cell.of_square(projection.finest_square(position.direction())).widened(level)
+}
+
 pub fn Cell.face(self) -> Face { @id >> face_shift }
 
 pub fn Cell.level(self) -> Level { max_level - u64(@id).trailing_zeros() / 2 }
@@ -72,7 +84,14 @@ pub fn Cell.ancestor(self, level: Level) -> Cell? {
   claim (result is none) == (level > @level())
   claim if result is some(above) { above.level() == level and above.contains(self) }
 
-  if level > @level() { return none }
+  if level > @level() { none } else { @widened(level) }
+}
+
+fn Cell.widened(self, level: Level) -> Cell {
+  require level <= @level()
+
+  claim result.level() == level and result.contains(self)
+
   mark = level_mark(level)
   Cell { id: (@id & -mark) | mark }
 }
@@ -89,7 +108,7 @@ pub fn Cell.parent(self) -> Cell? {
 pub fn Cell.children(self) -> [Cell; 4]? {
   claim (result is none) == (@level() == max_level)
   claim if result is some(children) {
-    every child in children { child.level() == @level() + 1 and child.parent() == self }
+    every child in children { child.level() == @level() + 1 and @contains(child) }
   }
 
   claim if result is some(children) { divides(self, children) }
@@ -101,7 +120,7 @@ pub fn Cell.children(self) -> [Cell; 4]? {
 fn Cell.child(self, quarter: Quarter) -> Cell {
   require @level() < max_level
 
-  claim result.level() == @level() + 1 and result.parent() == self
+  claim result.level() == @level() + 1 and @contains(result)
   claim result.first_id() == @first_id() + quarter * @quarter_span()
   claim result.last_id() == result.first_id() + @quarter_span() - 2
   claim @last_id() == @first_id() + 4 * @quarter_span() - 2
@@ -133,6 +152,16 @@ pub fn Cell.neighbor(self, side: Side) -> Cell {
 // Returns the cells across the bottom, right, top and left sides.
 pub fn Cell.neighbors(self) -> [Cell; 4] {
   [@neighbor(:bottom), @neighbor(:right), @neighbor(:top), @neighbor(:left)]
+}
+
+// Returns the point where the cell's quarters meet.
+pub fn Cell.center(self) -> Position { Position.toward(projection.center(@square())) }
+
+// Returns the corners counterclockwise, from where the left and bottom sides meet. The edges
+// between them are arcs of great circles.
+pub fn Cell.corners(self) -> [Position; 4] {
+  on_face = projection.bounds(@square()).corners()
+  arrays.map(on_face, corner => Position.toward(projection.from_face(@face(), corner)))
 }
 
 // The curve starts swapped on every other face, so that it runs on from each face to the next.

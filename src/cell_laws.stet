@@ -5,6 +5,17 @@ pub proof fn a_number_reads_back(cell: Cell) { claim Cell.from_id(cell.id) == ce
 
 pub proof fn a_range_holds_just_the_descendants(cell: Cell, other: Cell) {
   claim (cell.first_id() <= other.id <= cell.last_id()) == (other.ancestor(cell.level()) == cell)
+
+  containing_by_rank(cell, other)
+  if other.ancestor(cell.level()) is some(above) { one_container_at_a_level(cell, above, other) }
+}
+
+pub proof fn a_cell_is_the_parent_of_its_children(cell: Cell, quarter: Quarter) {
+  claim if cell.children() is some(children) { children[quarter].parent() == cell }
+
+  if cell.children() is some(children) {
+    a_range_holds_just_the_descendants(cell, children[quarter])
+  }
 }
 
 // So a cell's range of numbers stands for just the ground that the cell covers.
@@ -27,6 +38,29 @@ pub proof fn a_square_has_one_number(a: Cell, b: Cell) {
   numbers_nest_as_squares_do(a, b)
   a_range_holds_just_the_descendants(a, b)
   a_range_holds_just_the_descendants(b, b)
+}
+
+pub proof fn a_position_keeps_to_one_family(position: Position, level: Level) {
+  require level > 0
+
+  spec cell = Cell.at(position, level)
+
+  claim cell.parent() == Cell.at(position, level - 1)
+
+  a_position_has_one_cell(position, cell)
+  if cell.parent() is some(parent) {
+    containing_carries_on(parent, cell, Cell.at(position))
+    a_position_has_one_cell(position, parent)
+  }
+}
+
+// Of the cells at a level, just the position's own contains its finest cell.
+pub proof fn a_position_has_one_cell(position: Position, cell: Cell) {
+  claim cell.contains(Cell.at(position)) == (cell == Cell.at(position, cell.level()))
+
+  spec finest = Cell.of_square(projection.finest_square(position.direction()))
+  one_container_at_a_level(finest, Cell.at(position), finest)
+  one_container_at_a_level(cell, Cell.at(position, cell.level()), finest)
 }
 
 pub proof fn neighbors_are_mutual(cell: Cell, other: Cell) {
@@ -62,6 +96,14 @@ proof fn a_neighbor_leads_back(cell: Cell, other: Cell) {
   a_square_has_one_number(cell, other.neighbor(:right))
   a_square_has_one_number(cell, other.neighbor(:top))
   a_square_has_one_number(cell, other.neighbor(:left))
+}
+
+proof fn one_container_at_a_level(a: Cell, b: Cell, inner: Cell) {
+  claim if a.level() == b.level() and a.contains(inner) and b.contains(inner) { a == b }
+}
+
+proof fn containing_carries_on(outer: Cell, middle: Cell, inner: Cell) {
+  claim if outer.contains(middle) and middle.contains(inner) { outer.contains(inner) }
 }
 
 proof fn containing_by_rank(cell: Cell, other: Cell) {

@@ -1,0 +1,44 @@
+// Plain spherical geometry, which knows a cell only by its corners. It works with distances and
+// bearings, and shares none of the package's vectors.
+import math { pi }
+import spherecells { Cell, Position, earth_radius }
+
+// Returns how far east, north and up `to` is, as seen from `from` on a sphere of radius 1.
+fn seen_from(from: Position, to: Position) -> (F64, F64, F64) {
+  (a, b) = (from.latitude.to_radians(), to.latitude.to_radians())
+  turn = (to.longitude - from.longitude).to_radians()
+  east = b.cos() * turn.sin()
+  north = a.cos() * b.sin() - a.sin() * b.cos() * turn.cos()
+  (east, north, a.sin() * b.sin() + a.cos() * b.cos() * turn.cos())
+}
+
+fn angle(from: Position, to: Position) -> F64 {
+  (east, north, up) = seen_from(from, to)
+  east.hypot(north).atan2(up)
+}
+
+// In radians, clockwise from north.
+fn bearing(from: Position, to: Position) -> F64 {
+  (east, north, _) = seen_from(from, to)
+  east.atan2(north)
+}
+
+// Returns the distance in meters to the nearest point of a cell, which is 0 from inside it.
+pub fn nearest(position: Position, cell: Cell) -> F64 {
+  corners = cell.corners()
+  var best = pi, is_inside = true
+  for side, start in corners {
+    end = corners[(side + 1) % 4]
+    reach = angle(start, position)
+    turn = bearing(start, position) - bearing(start, end)
+    to_the_right = reach.sin() * turn.sin()
+    ahead = reach.sin() * turn.cos()
+    if to_the_right > 0.0 { is_inside = false }
+    best = min(best, reach)
+    if 0.0 <= ahead.atan2(reach.cos()) <= angle(start, end) {
+      best = min(best, to_the_right.abs().atan2(ahead.hypot(reach.cos())))
+    }
+  }
+
+  if is_inside { 0.0 } else { best * earth_radius }
+}
