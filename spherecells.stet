@@ -2,16 +2,21 @@
 
 pub module
 
+import ./src/cap
 import ./src/cell
+import ./src/circle
 import ./src/position
 import ./src/square
 
 pub const earth_radius = position.earth_radius
 pub const max_level = square.max_level
 
+pub type BadRadius = circle.BadRadius
 pub type Cell = cell.Cell
+pub type Circle = circle.Circle
 pub type Face = square.Face
 pub type Level = square.Level
 pub type Position = position.Position
 pub type PositionError = position.PositionError
+pub type Relation = cap.Relation
 pub type Side = square.Side

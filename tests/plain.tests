@@ -3,6 +3,10 @@
 import math { pi }
 import spherecells { Cell, Position, earth_radius }
 
+import ../src/samples { position_of }
+
+pub const half_way_around = pi * earth_radius
+
 // Returns how far east, north and up `to` is, as seen from `from` on a sphere of radius 1.
 fn seen_from(from: Position, to: Position) -> (F64, F64, F64) {
   (a, b) = (from.latitude.to_radians(), to.latitude.to_radians())
@@ -41,4 +45,23 @@ pub fn nearest(position: Position, cell: Cell) -> F64 {
   }
 
   if is_inside { 0.0 } else { best * earth_radius }
+}
+
+pub fn farthest(position: Position, cell: Cell) -> F64 {
+  half_way_around - nearest(antipode(position), cell)
+}
+
+pub fn antipode(position: Position) -> Position {
+  position_of(-position.latitude, position.longitude - F64(180.0).copysign(position.longitude))
+}
+
+// Returns where you get to by going straight ahead, after setting out on a bearing in radians.
+pub fn travel(from: Position, heading: F64, meters: F64) -> Position {
+  (start, reach) = (from.latitude.to_radians(), meters / earth_radius)
+  east = reach.sin() * heading.sin()
+  north = reach.sin() * heading.cos()
+  height = start.sin() * reach.cos() + start.cos() * north
+  outward = start.cos() * reach.cos() - start.sin() * north
+  latitude = height.atan2(outward.hypot(east))
+  position_of(latitude.to_degrees(), from.longitude + east.atan2(outward).to_degrees())
 }

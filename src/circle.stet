@@ -1,0 +1,55 @@
+// Circles on the globe, of any size from a point to all of it.
+import math { pi }
+
+import ./cap { Cap, Relation }
+import ./cell { Cell }
+import ./position { Position, earth_radius }
+
+// The positions within `radius` meters of `center`, along the ground.
+pub type Circle { pub readonly center: Position, pub readonly radius: F64, shape: Shape }
+
+// A circle that takes in more than half of the globe is kept as the cap that it leaves out.
+type Shape = within(Cap) | all_but(Cap) | everywhere
+
+pub data BadRadius { radius: F64 }
+
+pub BadRadius is Shown {
+  fn text(self) -> Text { "a radius has to be 0 or more, and {@radius} isn't" }
+}
+
+// A radius that reaches the far side of the globe, or past it, takes in everything.
+pub fn Circle.new(center: Position, radius: F64) -> Circle fails BadRadius {
+  if radius.is_nan() or radius < 0.0 { fail BadRadius { radius } }
+
+  angle = radius / earth_radius
+  shape: Shape = if angle <= pi / 2.0 {
+    :within(Cap(center.direction(), angle))
+  } else if radius < pi * earth_radius {
+    :all_but(Cap(-center.direction(), pi - angle))
+  } else {
+    :everywhere
+  }
+
+  Circle { center, radius, shape }
+}
+
+// The rim counts as part of the circle.
+pub fn Circle.contains(self, position: Position) -> Bool {
+  @center.distance_to(position) <= @radius
+}
+
+// `inside` and `outside` can be relied on for every position in the cell. A cell that's within a
+// micrometer of the rim may be `partial` without crossing it.
+pub fn Circle.relation_to(self, cell: Cell) -> Relation {
+  match @shape {
+    :within(cap) => cap.relation_to(cell.square())
+    :all_but(cap) => opposite(cap.relation_to(cell.square()))
+    :everywhere => :inside
+  }
+}
+
+table opposite(relation: Relation) -> Relation {
+  :outside => :inside
+  :partial => :partial
+  :inside  => :outside
+}
