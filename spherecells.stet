@@ -5,6 +5,7 @@ pub module
 import ./src/cap
 import ./src/cell
 import ./src/circle
+import ./src/covering
 import ./src/position
 import ./src/square
 
@@ -12,8 +13,11 @@ pub const earth_radius = position.earth_radius
 pub const max_level = square.max_level
 
 pub type BadRadius = circle.BadRadius
+pub type Budget = covering.Budget
 pub type Cell = cell.Cell
 pub type Circle = circle.Circle
+pub type CoveredCell = covering.CoveredCell
+pub type Covering = covering.Covering
 pub type Face = square.Face
 pub type Level = square.Level
 pub type Position = position.Position

@@ -65,3 +65,16 @@ pub fn travel(from: Position, heading: F64, meters: F64) -> Position {
   latitude = height.atan2(outward.hypot(east))
   position_of(latitude.to_degrees(), from.longitude + east.atan2(outward).to_degrees())
 }
+
+// In square meters. A cell's corners add up to more than a flat square's by its area, which is too
+// little to measure for cells that are much under a kilometer across.
+pub fn area(cell: Cell) -> F64 {
+  corners = cell.corners()
+  var total = 0.0
+  for at, corner in corners {
+    turn = bearing(corner, corners[(at + 3) % 4]) - bearing(corner, corners[(at + 1) % 4])
+    total += (-turn).floor_mod(2.0 * pi)
+  }
+
+  (total - 2.0 * pi) * earth_radius * earth_radius
+}

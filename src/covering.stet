@@ -1,0 +1,91 @@
+// Covers a circle with cells of mixed sizes.
+//
+// The search starts from the faces that the circle touches. It then takes whichever cell on the rim
+// is most worth splitting, and replaces it with the quarters that touch the circle, for as long as
+// the budget allows.
+import arrays
+import ./cap { Relation }
+import ./cell { Cell }
+import ./circle { Circle }
+import ./square { Level, max_level }
+
+// The most cells that a covering may have. A large circle touches all six faces.
+pub type Budget = Int where it >= 6
+
+// If `is_inside` is true, every position in the cell is in the circle.
+pub data CoveredCell { cell: Cell, is_inside: Bool }
+
+// The cells are in the order of their numbers.
+pub type Covering { pub readonly cells: List<CoveredCell> }
+
+// Covers the whole circle with at most `budget` cells, none of them finer than `finest_level`.
+pub fn Covering.new(circle: Circle, budget: Budget, finest_level: Level = max_level) -> Covering {
+  var draft = Draft { circle, finest_level }
+  for face in 0..6 { draft.add(judge(circle, Cell.of_face(face))) }
+
+  while draft.open.pop(goes_first) is some(candidate) {
+    if draft.size() + candidate.quarters.count(is_needed) <= budget {
+      for quarter in candidate.quarters { draft.add(quarter) }
+    } else {
+      draft.settled.push(CoveredCell { cell: candidate.cell, is_inside: false })
+    }
+  }
+
+  var cells = take draft.settled
+  cells.sort_by_int(covered => covered.cell.id)
+  Covering { cells }
+}
+
+data Judged { cell: Cell, relation: Relation }
+
+fn judge(circle: Circle, cell: Cell) -> Judged {
+  Judged { cell, relation: circle.relation_to(cell) }
+}
+
+fn is_needed(judged: Judged) -> Bool { judged.relation != :outside }
+
+// A cell on the rim that may yet be split.
+data Candidate { cell: Cell, quarters: [Judged; 4], worth: F64 }
+
+// Between them, the settled and the open cells cover the circle.
+data Draft {
+  circle: Circle,
+  finest_level: Level,
+  settled: List<CoveredCell> = [],
+  open: Heap<Candidate> = Heap(),
+}
+
+fn Draft.size(self) -> Int { @settled.size + @open.size }
+
+fn Draft.add(edit self, judged: Judged) {
+  Judged { cell, relation } = judged
+  if relation == :outside { return }
+
+  if relation == :partial and cell.level() < @finest_level and cell.children() is some(children) {
+    quarters = arrays.map(children, child => judge(@circle, child))
+    @open.push(Candidate { cell, quarters, worth: worth_of_splitting(cell, quarters) }, goes_first)
+  } else {
+    @settled.push(CoveredCell { cell, is_inside: relation == :inside })
+  }
+}
+
+// Estimates the cell's area outside the circle, for each cell that a split adds to the covering.
+// Counting only the quarters that are dropped at once would never split a cell that keeps all four.
+fn worth_of_splitting(cell: Cell, quarters: [Judged; 4]) -> F64 {
+  added = quarters.count(is_needed) - 1
+  if added <= 0 { return F64.infinity() }
+
+  area = F64(cell.last_id() - cell.first_id())
+  area * quarters.sum(quarter => share_outside(quarter.relation)) / F64(added)
+}
+
+table share_outside(relation: Relation) -> F64 {
+  :outside => 1.0
+  :partial => 0.5
+  :inside  => 0.0
+}
+
+// Ties go by number, so that a circle's covering doesn't depend on how the heap breaks them.
+fn goes_first(a: Candidate, b: Candidate) -> Bool {
+  a.worth > b.worth or (a.worth == b.worth and a.cell.id < b.cell.id)
+}
