@@ -19,6 +19,7 @@ pub type Circle = circle.Circle
 pub type CoveredCell = covering.CoveredCell
 pub type Covering = covering.Covering
 pub type Face = square.Face
+pub type IdRange = covering.IdRange
 pub type Level = square.Level
 pub type Position = position.Position
 pub type PositionError = position.PositionError

@@ -36,6 +36,28 @@ pub fn Covering.new(circle: Circle, budget: Budget, finest_level: Level = max_le
   Covering { cells }
 }
 
+// The cell numbers from `first` to `last`, both included.
+pub data IdRange { first: Int, last: Int, is_inside: Bool }
+
+// Returns the ranges to scan in a table that's sorted by cell number, in order. Cells that follow
+// one another and are marked alike share a range. The table's cells have to be at least as fine as
+// the covering's `finest_level`.
+pub fn Covering.ranges(self) -> List<IdRange> {
+  var ranges = List<IdRange>()
+  for covered in @cells {
+    CoveredCell { cell, is_inside } = covered
+    if ranges.last() is some(range)
+        and range.last + 2 == cell.first_id()
+        and range.is_inside == is_inside {
+      ranges[ranges.size - 1].last = cell.last_id()
+    } else {
+      ranges.push(IdRange { first: cell.first_id(), last: cell.last_id(), is_inside })
+    }
+  }
+
+  ranges
+}
+
 data Judged { cell: Cell, relation: Relation }
 
 fn judge(circle: Circle, cell: Cell) -> Judged {

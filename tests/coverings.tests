@@ -1,7 +1,9 @@
 // Checks coverings against plain geometry.
 import math { pi }
 import random
-import spherecells { Budget, Cell, Circle, Covering, Level, Position, earth_radius, max_level }
+import spherecells {
+  Budget, Cell, Circle, Covering, IdRange, Level, Position, earth_radius, max_level,
+}
 
 import ../src/samples { Spot, all_cells }
 import ./plain { half_way_around }
@@ -106,4 +108,43 @@ test "a larger budget gives a closer fit" {
   }
 
   expect 1.0 < total / 50.0 < limit
+}
+
+test "the whole globe is one range" {
+  ranges = Covering(Circle(Position(0.0, 0.0), F64.infinity()), 6).ranges()
+  expect ranges == [IdRange { first: 1, last: Cell.of_face(5).last_id(), is_inside: true }]
+}
+
+test "the ranges hold just the covering's cells" (spot: Spot, reach: Reach, budget: SmallBudget) {
+  covering = Covering(Circle(spot.position(), reach.meters()), budget)
+  ranges = covering.ranges()
+  for covered in covering.cells {
+    holders = ranges.filter(
+      range => range.first <= covered.cell.first_id() and covered.cell.last_id() <= range.last
+    )
+    expect holders.map(range => range.is_inside) == [covered.is_inside]
+  }
+
+  expect ranges.sum(range => range.last - range.first + 2)
+    == covering.cells.sum(covered => covered.cell.last_id() - covered.cell.first_id() + 2)
+  for at in 1..ranges.size {
+    (before, after) = (ranges[at - 1], ranges[at])
+    expect before.last < after.first
+    expect before.last + 2 < after.first or before.is_inside != after.is_inside
+  }
+}
+
+test "a scan of the ranges finds what a look at every place does" (spot: Spot, reach: Reach) {
+  circle = Circle(spot.position(), reach.meters())
+  level = each(12, max_level)
+  ranges = Covering(circle, 20, finest_level: level).ranges()
+  var rng = random.new(2)
+  for _ in 0..50 {
+    place = plain.travel(circle.center, 2.0 * pi * rng.float(), 1.5 * circle.radius * rng.float())
+    id = Cell.at(place, level).id
+    times_found = ranges.count(
+      range => range.first <= id <= range.last and (range.is_inside or circle.contains(place))
+    )
+    expect times_found == Int(circle.contains(place))
+  }
 }
