@@ -1,7 +1,7 @@
 // Times the package's calls, and one very large covering.
-import extra/timing
 import random
 import spherecells { Cell, Circle, Covering, Position }
+import extra/timing
 
 fn main() {
   var rng = random.new(1), positions = List<Position>(), circles = List<Circle>()

@@ -3,11 +3,13 @@
 // The search starts from the faces that the circle touches. It then takes whichever cell on the rim
 // is most worth splitting, and replaces it with the quarters that touch the circle, for as long as
 // the budget allows.
+part covering_proof
+
 import arrays
 import ./cap { Relation }
-import ./cell { Cell }
+import ./cell { Cell, divides }
 import ./circle { Circle }
-import ./square { Level, max_level }
+import ./square { Face, Level, max_level }
 
 // The most cells that a covering may have. A large circle touches all six faces.
 pub type Budget = Int where it >= 6
@@ -17,22 +19,45 @@ pub data CoveredCell { cell: Cell, is_inside: Bool }
 
 // The cells are in the order of their numbers.
 pub type Covering { pub readonly cells: List<CoveredCell> }
+  claim is_in_order(@cells)
+
+// Each cell ends before any later one begins, so no two overlap.
+pub spec fn is_in_order(cells: [CoveredCell]) -> Bool {
+  every later in 0..cells.size {
+    every earlier in 0..later { cells[earlier].cell.last_id() < cells[later].cell.first_id() }
+  }
+}
+
+// Says that no cell around this finest one is judged to be outside the circle.
+pub spec fn is_reached(circle: Circle, finest: Cell) -> Bool {
+  finest.level() == max_level and every cell: Cell {
+    if cell.contains(finest) { circle.relation_to(cell) != :outside }
+  }
+}
 
 // Covers the whole circle with at most `budget` cells, none of them finer than `finest_level`.
 pub fn Covering.new(circle: Circle, budget: Budget, finest_level: Level = max_level) -> Covering {
-  var draft = Draft { circle, finest_level }
-  for face in 0..6 { draft.add(judge(circle, Cell.of_face(face))) }
+  claim result.cells.size <= budget
+  claim every finest: Cell {
+    if is_reached(circle, finest) { result.cells.any(covered => covered.cell.contains(finest)) }
+  }
 
-  while draft.open.pop(goes_first) is some(candidate) {
-    if draft.size() + candidate.quarters.count(is_needed) <= budget {
-      for quarter in candidate.quarters { draft.add(quarter) }
-    } else {
-      draft.settled.push(CoveredCell { cell: candidate.cell, is_inside: false })
-    }
+  claim every covered in result.cells {
+    covered.cell.level() <= finest_level
+      and circle.relation_to(covered.cell) == if covered.is_inside { :inside } else { :partial }
+  }
+
+  var draft = Draft.of_faces(circle, finest_level)
+  while not draft.open.is_empty() {
+    invariant identical(draft.circle, circle) and draft.finest_level == finest_level
+    invariant draft.is_sound() and draft.is_cover() and draft.size() <= budget
+
+    draft.decide_next(budget)
   }
 
   var cells = take draft.settled
   cells.sort_by_int(covered => covered.cell.id)
+  proof lone_holders_are_in_order(cells)
   Covering { cells }
 }
 
@@ -79,7 +104,59 @@ data Draft {
 
 fn Draft.size(self) -> Int { @settled.size + @open.size }
 
+fn Draft.of_faces(circle: Circle, finest_level: Level) -> Draft {
+  claim identical(result.circle, circle) and result.finest_level == finest_level
+  claim result.is_sound() and result.is_cover() and result.size() <= 6
+
+  var draft = Draft { circle, finest_level }
+  for face in 0..6 {
+    invariant identical(draft.circle, circle) and draft.finest_level == finest_level
+    invariant draft.is_sound() and draft.size() <= face
+    invariant every finest: Cell {
+      draft.holders(finest) <= Int(finest.face() < face)
+        and (if is_reached(circle, finest) and finest.face() < face { draft.holders(finest) == 1 })
+    }
+
+    proof a_face_holds_its_cells(face)
+    draft.add(judge(circle, Cell.of_face(face)))
+  }
+
+  draft
+}
+
+// Splits the open cell that's most worth it, or settles it if its quarters wouldn't fit.
+fn Draft.decide_next(edit self, budget: Budget) {
+  proved require @is_sound() and @is_cover() and @size() <= budget
+
+  claim identical(@circle, old @circle) and @finest_level == old @finest_level
+  claim @is_sound() and @is_cover() and @size() <= budget
+
+  candidate = @open.pop(goes_first) else return
+  prove every probe: Cell {
+    @holders(probe) + Int(candidate.cell.contains(probe)) == (old self).holders(probe)
+  }
+
+  if @size() + candidate.quarters.count(is_needed) <= budget {
+    proof quarters_share_out(candidate)
+    @add(candidate.quarters[0])
+    @add(candidate.quarters[1])
+    @add(candidate.quarters[2])
+    @add(candidate.quarters[3])
+  } else {
+    @settled.push(CoveredCell { cell: candidate.cell, is_inside: false })
+  }
+}
+
 fn Draft.add(edit self, judged: Judged) {
+  proved require @is_sound() and @accepts(judged)
+
+  claim identical(@circle, old @circle) and @finest_level == old @finest_level
+  claim @is_sound() and @size() == (old self).size() + Int(is_needed(judged))
+  claim every probe: Cell {
+    @holders(probe)
+      == (old self).holders(probe) + Int(is_needed(judged) and judged.cell.contains(probe))
+  }
+
   Judged { cell, relation } = judged
   if relation == :outside { return }
 

@@ -1,0 +1,84 @@
+// What holds of a draft at each step of the search, and the lemmas that show it.
+part of covering
+
+// How many of the draft's cells contain `probe`.
+spec fn Draft.holders(self, probe: Cell) -> Int {
+  @settled.count(covered => covered.cell.contains(probe))
+    + @open.items().count(candidate => candidate.cell.contains(probe))
+}
+
+// Nothing is covered twice, and nothing that the circle reaches is left out.
+spec fn Draft.is_cover(self) -> Bool {
+  every finest: Cell {
+    @holders(finest) <= 1 and (if is_reached(@circle, finest) { @holders(finest) == 1 })
+  }
+}
+
+// All that the draft records about its cells is true.
+spec fn Draft.is_sound(self) -> Bool {
+  (every covered in @settled {
+    is_judged(
+      @circle,
+      @finest_level,
+      covered.cell,
+      if covered.is_inside { :inside } else { :partial },
+    )
+  }) and (every candidate in @open.items() { is_prepared(@circle, @finest_level, candidate) })
+}
+
+spec fn Draft.accepts(self, judged: Judged) -> Bool {
+  is_judged(@circle, @finest_level, judged.cell, judged.relation)
+}
+
+spec fn is_judged(circle: Circle, finest_level: Level, cell: Cell, relation: Relation) -> Bool {
+  cell.level() <= finest_level and circle.relation_to(cell) == relation
+}
+
+spec fn is_prepared(circle: Circle, finest_level: Level, candidate: Candidate) -> Bool {
+  is_judged(circle, finest_level, candidate.cell, :partial)
+    and is_quartered(candidate)
+    and every at in 0..4 {
+      is_judged(circle, finest_level, candidate.quarters[at].cell, candidate.quarters[at].relation)
+    }
+}
+
+spec fn is_quartered(candidate: Candidate) -> Bool {
+  quarters = candidate.quarters
+  divides(candidate.cell, [quarters[0].cell, quarters[1].cell, quarters[2].cell, quarters[3].cell])
+}
+
+proof fn a_face_holds_its_cells(face: Face) {
+  claim every cell: Cell { Cell.of_face(face).contains(cell) == (cell.face() == face) }
+}
+
+proof fn quarters_share_out(candidate: Candidate) {
+  require is_quartered(candidate)
+
+  spec q = candidate.quarters
+
+  claim every probe: Cell {
+    spec holders = Int(q[0].cell.contains(probe))
+      + Int(q[1].cell.contains(probe))
+      + Int(q[2].cell.contains(probe))
+      + Int(q[3].cell.contains(probe))
+    holders <= Int(candidate.cell.contains(probe))
+      and (if probe.level() == max_level { holders == Int(candidate.cell.contains(probe)) })
+  }
+
+  ends_are_odd()
+}
+
+// So the one number between two cells that follow one another is never a finest cell's.
+proof fn ends_are_odd() {
+  claim every cell: Cell { cell.first_id() % 2 == 1 and cell.last_id() % 2 == 1 }
+  claim every cell: Cell {
+    if cell.level() == max_level { cell.id % 2 == 1 }
+  }
+}
+
+proof fn lone_holders_are_in_order(cells: [CoveredCell]) {
+  require cells.sorted((a, b) => a.cell.id < b.cell.id)
+  require every probe: Cell { cells.count(covered => covered.cell.contains(probe)) <= 1 }
+
+  claim is_in_order(cells)
+}
