@@ -37,6 +37,7 @@ pub spec fn is_reached(circle: Circle, finest: Cell) -> Bool {
 
 // Covers the whole circle with at most `budget` cells, none of them finer than `finest_level`.
 pub fn Covering.new(circle: Circle, budget: Budget, finest_level: Level = max_level) -> Covering {
+  claim terminates
   claim result.cells.size <= budget
   claim every finest: Cell {
     if is_reached(circle, finest) { result.cells.any(covered => covered.cell.contains(finest)) }
@@ -51,6 +52,7 @@ pub fn Covering.new(circle: Circle, budget: Budget, finest_level: Level = max_le
   while not draft.open.is_empty() {
     invariant identical(draft.circle, circle) and draft.finest_level == finest_level
     invariant draft.is_sound() and draft.is_cover() and draft.size() <= budget
+    decreases draft.undecided()
 
     draft.decide_next(budget)
   }
@@ -68,8 +70,27 @@ pub data IdRange { first: Int, last: Int, is_inside: Bool }
 // one another and are marked alike share a range. The table's cells have to be at least as fine as
 // the covering's `finest_level`.
 pub fn Covering.ranges(self) -> List<IdRange> {
+  claim are_apart(result)
+  claim every finest: Cell, mark: Bool {
+    if finest.level() == max_level {
+      is_in_ranges(result, finest, mark) == is_in_cells(@cells, finest, mark)
+    }
+  }
+
+  proof ends_are_odd()
   var ranges = List<IdRange>()
-  for covered in @cells {
+  for at, covered in @cells {
+    invariant are_apart(ranges) and (at == 0) == ranges.is_empty()
+    invariant if at > 0 {
+      ranges[ranges.size - 1].last == @cells[at - 1].cell.last_id()
+    }
+
+    invariant every finest: Cell, mark: Bool {
+      if finest.level() == max_level {
+        is_in_ranges(ranges, finest, mark) == is_in_cells(@cells[..at], finest, mark)
+      }
+    }
+
     CoveredCell { cell, is_inside } = covered
     if ranges.last() is some(range)
         and range.last + 2 == cell.first_id()
@@ -81,6 +102,21 @@ pub fn Covering.ranges(self) -> List<IdRange> {
   }
 
   ranges
+}
+
+pub spec fn are_apart(ranges: [IdRange]) -> Bool {
+  every later in 0..ranges.size {
+    ranges[later].first <= ranges[later].last
+      and every earlier in 0..later { ranges[earlier].last < ranges[later].first }
+  }
+}
+
+pub spec fn is_in_ranges(ranges: [IdRange], cell: Cell, is_inside: Bool) -> Bool {
+  ranges.count(range => range.is_inside == is_inside and range.first <= cell.id <= range.last) > 0
+}
+
+pub spec fn is_in_cells(cells: [CoveredCell], cell: Cell, is_inside: Bool) -> Bool {
+  cells.count(covered => covered.is_inside == is_inside and covered.cell.contains(cell)) > 0
 }
 
 data Judged { cell: Cell, relation: Relation }
@@ -130,6 +166,7 @@ fn Draft.decide_next(edit self, budget: Budget) {
 
   claim identical(@circle, old @circle) and @finest_level == old @finest_level
   claim @is_sound() and @is_cover() and @size() <= budget
+  claim if old @open.size > 0 { @undecided() < (old self).undecided() }
 
   candidate = @open.pop(goes_first) else return
   prove every probe: Cell {
@@ -152,6 +189,7 @@ fn Draft.add(edit self, judged: Judged) {
 
   claim identical(@circle, old @circle) and @finest_level == old @finest_level
   claim @is_sound() and @size() == (old self).size() + Int(is_needed(judged))
+  claim @undecided() <= (old self).undecided() + id_count(judged.cell)
   claim every probe: Cell {
     @holders(probe)
       == (old self).holders(probe) + Int(is_needed(judged) and judged.cell.contains(probe))

@@ -7,6 +7,19 @@ spec fn Draft.holders(self, probe: Cell) -> Int {
     + @open.items().count(candidate => candidate.cell.contains(probe))
 }
 
+// Every step lessens this, since a cell's quarters have fewer numbers between them than it has.
+spec fn Draft.undecided(self) -> Int {
+  claim result >= 0
+
+  @open.items().sum(candidate => id_count(candidate.cell))
+}
+
+spec fn id_count(cell: Cell) -> Int {
+  claim result >= 1
+
+  cell.last_id() - cell.first_id() + 1
+}
+
 // Nothing is covered twice, and nothing that the circle reaches is left out.
 spec fn Draft.is_cover(self) -> Bool {
   every finest: Cell {
