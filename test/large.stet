@@ -1,0 +1,35 @@
+// Covers circles with a large budget, and looks up many places in each covering.
+import spherecells { Cell, Circle, Covering, Position }
+
+const budget = 200_000
+
+data Wrong { problem: Text }
+
+fn check_circle(circle: Circle) {
+  covering = Covering(circle, budget)
+  if not (budget - 3 <= covering.cells.size <= budget) {
+    fail Wrong { problem: "a budget of {budget} gave {covering.cells.size} cells" }
+  }
+
+  // The corners of the covering's cells crowd around the rim, on both sides of it.
+  ranges = covering.ranges()
+  for covered in covering.cells {
+    for corner in covered.cell.corners() {
+      id = Cell.at(corner).id
+      is_right = match ranges.get(ranges.partition_point(range => range.last < id)) {
+        some(range) if range.first <= id => not range.is_inside or circle.contains(corner)
+        else => not circle.contains(corner)
+      }
+
+      if not is_right {
+        fail Wrong { problem: "{corner} is on the wrong side of the rim" }
+      }
+    }
+  }
+}
+
+fn main() {
+  check_circle(Circle(Position(90.0, 0.0), 5e3))
+  check_circle(Circle(Position(35.26, 45.0), 5e6))
+  check_circle(Circle(Position(-10.0, 180.0), 1.9e7))
+}
