@@ -5,6 +5,8 @@
 // it.
 part cell_laws
 
+must only panic explicitly
+
 import arrays
 import ./curve
 import ./position { Position }

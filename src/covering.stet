@@ -5,6 +5,8 @@
 // the budget allows.
 part covering_proof
 
+must only panic explicitly
+
 import arrays
 import ./cap { Relation }
 import ./cell { Cell, divides }

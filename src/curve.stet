@@ -5,6 +5,8 @@
 // swap changes, and inside the last both the swap and the flip do. This module keeps one level in
 // each bit of a word, with the coarsest at the top, and works out all the levels at once.
 
+must only panic explicitly
+
 // How many times the curve quarters a face.
 pub const depth = 29
 

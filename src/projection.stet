@@ -77,6 +77,8 @@ pub fn from_face(face: Face, vector: Vec3<F64>) -> Vec3<F64> {
 // Returns the u or v of one of a level's grid lines. Evenly spaced lines would make a face's middle
 // cells 5.2 times the area of its smallest, so they're closer there, which makes that 2.1 times.
 fn coordinate_of(line: Int, level: Int) -> F64 {
+  require 0 <= level <= max_level + 1, 0 <= line <= 1 << level
+
   from_middle = F64(2 * line) / F64(1 << level) - 1.0
   from_middle * (2.0 + from_middle.abs()) / 3.0
 }

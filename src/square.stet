@@ -1,4 +1,7 @@
 // The cube's faces as grids of squares.
+
+must only panic explicitly
+
 import ./curve
 
 pub const max_level = curve.depth

@@ -22,6 +22,11 @@ test "a circle that reaches the far side has every cell inside it" (spot: Spot) 
   expect all_cells(1).all(cell => circle.relation_to(cell) == :inside)
 }
 
+test "a circle that stops just short of the far side doesn't have it inside" (spot: Spot) {
+  circle = Circle(spot.position(), half_way_around.nextafter(0.0))
+  expect circle.relation_to(Cell.at(plain.antipode(spot.position()))) == :partial
+}
+
 // Grows a circle to just short of the cell's nearest and farthest points, and just past them.
 fn expect_exact_relations(center: Position, cell: Cell) {
   (nearest, farthest) = (plain.nearest(center, cell), plain.farthest(center, cell))
