@@ -153,6 +153,8 @@ pub fn Cell.neighbor(self, side: Side) -> Cell {
 
 // Returns the cells across the bottom, right, top and left sides.
 pub fn Cell.neighbors(self) -> [Cell; 4] {
+  claim every side: Side { result.has(@neighbor(side)) }
+
   [@neighbor(:bottom), @neighbor(:right), @neighbor(:top), @neighbor(:left)]
 }
 
