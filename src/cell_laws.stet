@@ -6,7 +6,6 @@ pub proof fn a_number_reads_back(cell: Cell) { claim Cell.from_id(cell.id) == ce
 pub proof fn a_range_holds_just_the_descendants(cell: Cell, other: Cell) {
   claim (cell.first_id() <= other.id <= cell.last_id()) == (other.ancestor(cell.level()) == cell)
 
-  containing_by_rank(cell, other)
   if other.ancestor(cell.level()) is some(above) { one_container_at_a_level(cell, above, other) }
 }
 
@@ -48,10 +47,7 @@ pub proof fn a_position_keeps_to_one_family(position: Position, level: Level) {
   claim cell.parent() == Cell.at(position, level - 1)
 
   a_position_has_one_cell(position, cell)
-  if cell.parent() is some(parent) {
-    containing_carries_on(parent, cell, Cell.at(position))
-    a_position_has_one_cell(position, parent)
-  }
+  if cell.parent() is some(parent) { containing_carries_on(parent, cell, Cell.at(position)) }
 }
 
 // Of the cells at a level, just the position's own contains its finest cell.
@@ -66,6 +62,7 @@ pub proof fn a_position_has_one_cell(position: Position, cell: Cell) {
 pub proof fn neighbors_are_mutual(cell: Cell, other: Cell) {
   claim cell.neighbors().has(other) == other.neighbors().has(cell)
 
+  // The same lemma gives each direction.
   if cell.neighbors().has(other) { a_neighbor_leads_back(cell, other) }
   if other.neighbors().has(cell) { a_neighbor_leads_back(other, cell) }
 }

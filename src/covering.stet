@@ -148,7 +148,6 @@ fn Draft.of_faces(circle: Circle, finest_level: Level) -> Draft {
 
   var draft = Draft { circle, finest_level }
   for face in 0..6 {
-    invariant identical(draft.circle, circle) and draft.finest_level == finest_level
     invariant draft.is_sound() and draft.size() <= face
     invariant every finest: Cell {
       draft.holders(finest) <= Int(finest.face() < face)
@@ -177,6 +176,7 @@ fn Draft.decide_next(edit self, budget: Budget) {
 
   if @size() + candidate.quarters.count(is_needed) <= budget {
     proof quarters_share_out(candidate)
+    proof needed_quarters_add_up(candidate.quarters)  // This keeps the budget's proof quick.
     @add(candidate.quarters[0])
     @add(candidate.quarters[1])
     @add(candidate.quarters[2])

@@ -81,6 +81,14 @@ proof fn quarters_share_out(candidate: Candidate) {
   ends_are_odd()
 }
 
+proof fn needed_quarters_add_up(quarters: [Judged; 4]) {
+  claim quarters.count(is_needed)
+    == Int(is_needed(quarters[0]))
+      + Int(is_needed(quarters[1]))
+      + Int(is_needed(quarters[2]))
+      + Int(is_needed(quarters[3]))
+}
+
 // So the one number between two cells that follow one another is never a finest cell's.
 proof fn ends_are_odd() {
   claim every cell: Cell { cell.first_id() % 2 == 1 and cell.last_id() % 2 == 1 }
