@@ -7,7 +7,8 @@ part cell_laws
 
 must only panic explicitly
 
-import arrays
+import vectors { Vec3 }
+
 import ./curve
 import ./position { Position }
 import ./projection
@@ -164,8 +165,12 @@ pub fn Cell.center(self) -> Position { Position.toward(projection.center(@square
 // Returns the corners counterclockwise, from where the left and bottom sides meet. The edges
 // between them are arcs of great circles.
 pub fn Cell.corners(self) -> [Position; 4] {
-  on_face = projection.bounds(@square()).corners()
-  arrays.map(on_face, corner => Position.toward(projection.from_face(@face(), corner)))
+  [a, b, c, d] = projection.bounds(@square()).corners()
+  [@on_ground(a), @on_ground(b), @on_ground(c), @on_ground(d)]
+}
+
+fn Cell.on_ground(self, on_face: Vec3<F64>) -> Position {
+  Position.toward(projection.from_face(@face(), on_face))
 }
 
 // The curve starts swapped on every other face, so that it runs on from each face to the next.

@@ -7,7 +7,6 @@ part covering_proof
 
 must only panic explicitly
 
-import arrays
 import ./cap { Relation }
 import ./cell { Cell, divides }
 import ./circle { Circle }
@@ -201,7 +200,8 @@ fn Draft.add(edit self, judged: Judged) {
   if relation == :outside { return }
 
   if relation == :partial and cell.level() < @finest_level and cell.children() is some(children) {
-    quarters = arrays.map(children, child => judge(@circle, child))
+    [a, b, c, d] = children
+    quarters = [judge(@circle, a), judge(@circle, b), judge(@circle, c), judge(@circle, d)]
     @open.push(Candidate { cell, quarters, worth: worth_of_splitting(cell, quarters) }, goes_first)
   } else {
     @settled.push(CoveredCell { cell, is_inside: relation == :inside })
