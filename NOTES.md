@@ -12,9 +12,10 @@
 5. A covering never has more cells than my budget.
 6. A covering never overlaps itself, so I never find a place twice.
 7. If a cell is marked as inside, every place in it is in the circle.
+8. A position's number never changes, even if it's on an edge, so the keys that I've stored still match.
 
 ## Other rules
-- A position on an edge or a corner belongs to one of the cells that meet there. Which one is up to rounding, and is the same each time.
+- A position on an edge or a corner belongs to one of the cells that meet there. Which one is up to rounding, and where that leaves a tie, it's the face with the lowest `face % 3`, and then the higher column or row.
 - A pole's longitude reads back as 0, and any other longitude as more than -180 and at most 180.
 - A cell prints as its face and then the child taken at each level, as in `2/0313`.
 - A covering doesn't split a cell that's inside the circle, so it may use less than its budget.

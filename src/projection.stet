@@ -11,7 +11,8 @@ import ./square { Face, Square, max_level }
 pub data Bounds { left: F64, right: F64, bottom: F64, top: F64 }
 
 // Returns the square at the finest level that a direction passes through. One that passes along an
-// edge gets one of the squares there, and always the same one.
+// edge gets one of the squares there. Users have stored which one, so even the rounding here has to
+// stay as it is, and tests/stored_keys.tests pins it.
 pub fn finest_square(direction: Vec3<F64>) -> Square {
   claim result.level == max_level
 

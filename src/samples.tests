@@ -29,7 +29,7 @@ pub type Parallel = Int where 0 <= it <= 6
 pub type Meridian = Int where -4 <= it <= 4
 pub type Halvings = Int where 0 <= it <= 55
 
-const corner_latitude = 35.264_389_682_754_654
+pub const corner_latitude = 35.264_389_682_754_654
 const parallels = [-90.0, -45.0, -corner_latitude, 0.0, corner_latitude, 45.0, 90.0]
 
 pub fn Spot.position(self) -> Position {
