@@ -12,6 +12,15 @@ test "a number that no cell has is refused" {
   expect Cell.from_id(id) is none
 }
 
+test "a number is a cell's only if its last 1 marks a level, on one of the six faces" {
+  for face in 0..8 {
+    for zeros in 0..=59 {
+      id = (face << 59) | (1 << zeros)
+      expect (Cell.from_id(id) is not none) == (face < 6 and zeros % 2 == 0)
+    }
+  }
+}
+
 test "a cell reads back from its number" (descent: Descent) {
   cell = descent.cell()
   expect Cell.from_id(cell.id) == cell
