@@ -160,11 +160,20 @@ pub fn Cell.neighbors(self) -> [Cell; 4] {
 }
 
 // Returns the point where the cell's quarters meet.
-pub fn Cell.center(self) -> Position { Position.toward(projection.center(@square())) }
+pub fn Cell.center(self) -> Position {
+  claim identical(result, Position.toward(projection.center(@square())))
+
+  Position.toward(projection.center(@square()))
+}
 
 // Returns the corners counterclockwise, from where the left and bottom sides meet. The edges
 // between them are arcs of great circles.
 pub fn Cell.corners(self) -> [Position; 4] {
+  claim every at in 0..4 {
+    spec on_face = projection.bounds(@square()).corners()[at]
+    identical(result[at], Position.toward(projection.from_face(@face(), on_face)))
+  }
+
   [a, b, c, d] = projection.bounds(@square()).corners()
   [@on_ground(a), @on_ground(b), @on_ground(c), @on_ground(d)]
 }

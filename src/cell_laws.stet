@@ -80,6 +80,19 @@ pub proof fn neighbors_share_an_edge(cell: Cell, side: Side) {
   squares.a_step_shares_its_side(cell.square(), side)
 }
 
+pub proof fn quarters_meet_at_the_center(cell: Cell, child: Cell) {
+  require child.parent() == cell
+
+  spec at = projection.inner_corner(child.square())
+
+  claim if cell.center() returns center and child.corners() returns corners {
+    identical(corners[at], center)
+  }
+
+  numbers_nest_as_squares_do(cell, child)
+  projection.quarters_meet_at_the_center(cell.square(), child.square())
+}
+
 proof fn a_neighbor_leads_back(cell: Cell, other: Cell) {
   require cell.neighbors().has(other)
 

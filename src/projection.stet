@@ -92,3 +92,23 @@ fn line_at(coordinate: F64) -> curve.Line {
   // The clamp gives a face's far edge to its last line.
   (fraction * F64(1 << max_level)).floor().to_int_clamped(0, (1 << max_level) - 1)
 }
+
+// Which of a square's corners touches the three other quarters of the square above it.
+pub spec fn inner_corner(quarter: Square) -> Int {
+  claim 0 <= result < 4
+
+  is_right = quarter.column % 2 == 1
+  if quarter.row % 2 == 1 {
+    if is_right { 0 } else { 1 }
+  } else {
+    if is_right { 3 } else { 2 }
+  }
+}
+
+pub proof fn quarters_meet_at_the_center(whole: Square, quarter: Square) {
+  require whole.contains(quarter), quarter.level == whole.level + 1
+
+  spec corner = bounds(quarter).corners()[inner_corner(quarter)]
+
+  claim identical(from_face(quarter.face, corner), center(whole))
+}

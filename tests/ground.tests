@@ -51,6 +51,19 @@ test "a cell is found at its own center" (descent: Descent) {
   expect Cell.at(cell.center(), cell.level()) == cell
 }
 
+test "a cell's center is a corner of each of its children" (descent: Descent) {
+  cell = descent.cell()
+  children = cell.children() else return
+  for child in children { expect child.corners().has(cell.center()) }
+}
+
+// A finest cell has no children to compare with, but it's too small to be noticeably warped.
+test "a finest cell's center is half way between its opposite corners" (spot: Spot) {
+  cell = Cell.at(spot.position())
+  meters = cell.corners().map(corner => corner.distance_to(cell.center()))
+  expect (meters[0] - meters[2]).abs() < 1e-7 and (meters[1] - meters[3]).abs() < 1e-7
+}
+
 fn expect_shared_edges(cell: Cell) {
   corners = cell.corners()
   for side, neighbor in cell.neighbors() {
