@@ -19,6 +19,9 @@ pub BadRadius is Shown {
 
 // A radius that reaches the far side of the globe, or past it, takes in everything.
 pub fn Circle.new(center: Position, radius: F64) -> Circle fails BadRadius {
+  claim succeeds == (radius >= 0.0)
+  claim if succeeds { result.center == center and result.radius == radius }
+
   if radius.is_nan() or radius < 0.0 { fail BadRadius { radius } }
 
   angle = radius / earth_radius

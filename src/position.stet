@@ -8,6 +8,8 @@ pub const earth_radius = 6_371_008.8
 // pole's longitude is 0, and the longitude opposite Greenwich is 180 and not -180.
 pub type Position { pub readonly latitude: F64, pub readonly longitude: F64 }
   where -90.0 <= latitude <= 90.0 and -180.0 < longitude <= 180.0
+  claim if @latitude.abs() == 90.0 { @longitude == 0.0 }
+  claim not identical(@latitude, -0.0) and not identical(@longitude, -0.0)
 
 pub Position is Equal
 
@@ -28,6 +30,12 @@ pub PositionError is Shown {
 
 // Takes degrees. A longitude may go around the globe, so 350 is the same as -10.
 pub fn Position.new(latitude: F64, longitude: F64) -> Position fails PositionError {
+  claim succeeds == (-90.0 <= latitude <= 90.0 and longitude.is_finite())
+  claim if succeeds { result.latitude == latitude }
+  claim if succeeds and latitude.abs() < 90.0 and -180.0 < longitude <= 180.0 {
+    result.longitude == longitude
+  }
+
   if not (-90.0 <= latitude <= 90.0) { fail :bad_latitude(latitude) }
   if not longitude.is_finite() { fail :bad_longitude(longitude) }
 
@@ -69,4 +77,9 @@ internal fn Position.direction(self) -> Vec3<F64> {
 internal fn Position.toward(direction: Vec3<F64>) -> Position {
   latitude = direction.z.atan2(direction.x.hypot(direction.y))
   usual_form(latitude.to_degrees(), direction.y.atan2(direction.x).to_degrees())
+}
+
+// So nothing that's worked out from a position, such as its cell, can tell equal ones apart.
+pub proof fn equal_positions_are_identical(a: Position, b: Position) {
+  claim (a == b) == identical(a, b)
 }

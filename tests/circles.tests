@@ -7,6 +7,18 @@ import ./plain { half_way_around }
 const micrometer = 1e-6
 
 expect Circle(Position(0.0, 0.0), each(-1e-9, -F64.infinity(), F64.nan())) fails BadRadius { .. }
+expect Circle(Position(0.0, 0.0), F64(0.0).nextafter(-1.0)) fails BadRadius { .. }
+expect "{BadRadius { radius: -1.0 }}" == "a radius has to be 0 or more, and -1 isn't"
+
+// These are where a circle changes its shape, and so where a cap's angle is at its limits.
+test "every radius next to 0, a quarter turn or half a turn makes a circle" {
+  (center, mark) = (Position(10.0, 20.0), each(-0.0, half_way_around / 2.0, half_way_around))
+  var below = mark, above = mark
+  for _ in 0..20 {
+    expect Circle(center, below).contains(center) and Circle(center, above).contains(center)
+    (below, above) = (below.nextafter(0.0), above.nextafter(1e9))
+  }
+}
 
 test "a circle has its rim, and nothing beyond" {
   (center, rim) = (Position(10.0, 179.0), Position(11.0, -179.0))
