@@ -72,13 +72,12 @@ pub data IdRange { first: Int, last: Int, is_inside: Bool }
 // the covering's `finest_level`.
 pub fn Covering.ranges(self) -> List<IdRange> {
   claim are_apart(result)
-  claim every finest: Cell, mark: Bool {
-    if finest.level() == max_level {
-      is_in_ranges(result, finest, mark) == is_in_cells(@cells, finest, mark)
+  claim every stored: Cell, mark: Bool {
+    if @suits(stored) {
+      is_in_ranges(result, stored, mark) == is_in_cells(@cells, stored, mark)
     }
   }
 
-  proof ends_are_odd()
   var ranges = List<IdRange>()
   for at, covered in @cells {
     invariant are_apart(ranges) and (at == 0) == ranges.is_empty()
@@ -86,13 +85,14 @@ pub fn Covering.ranges(self) -> List<IdRange> {
       ranges[ranges.size - 1].last == @cells[at - 1].cell.last_id()
     }
 
-    invariant every finest: Cell, mark: Bool {
-      if finest.level() == max_level {
-        is_in_ranges(ranges, finest, mark) == is_in_cells(@cells[..at], finest, mark)
+    invariant every stored: Cell, mark: Bool {
+      if @suits(stored) {
+        is_in_ranges(ranges, stored, mark) == is_in_cells(@cells[..at], stored, mark)
       }
     }
 
     CoveredCell { cell, is_inside } = covered
+    proof a_gap_is_coarser(cell)
     if ranges.last() is some(range)
         and range.last + 2 == cell.first_id()
         and range.is_inside == is_inside {
@@ -103,6 +103,11 @@ pub fn Covering.ranges(self) -> List<IdRange> {
   }
 
   ranges
+}
+
+// Says that a table's cell is at least as fine as each of the covering's.
+pub spec fn Covering.suits(self, stored: Cell) -> Bool {
+  every covered in @cells { covered.cell.level() <= stored.level() }
 }
 
 pub spec fn are_apart(ranges: [IdRange]) -> Bool {

@@ -97,6 +97,13 @@ proof fn ends_are_odd() {
   }
 }
 
+// Joining two ranges takes in the one number between them, which can only be a coarser cell's.
+proof fn a_gap_is_coarser(cell: Cell) {
+  claim every other: Cell {
+    if other.id + 1 == cell.first_id() { other.level() < cell.level() }
+  }
+}
+
 proof fn lone_holders_are_in_order(cells: [CoveredCell]) {
   require cells.sorted((a, b) => a.cell.id < b.cell.id)
   require every probe: Cell { cells.count(covered => covered.cell.contains(probe)) <= 1 }

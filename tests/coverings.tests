@@ -134,17 +134,42 @@ test "the ranges hold just the covering's cells" (spot: Spot, reach: Reach, budg
   }
 }
 
+test "a cell at the finest level asked for, or a finer one, is in the ranges if it's covered" {
+  (finest_level, budget) = (each(0..=3), each(6, 20, 1000))
+  circle = Circle(Position(35.0, 44.0), each(1e6, 6e6, 1.6e7))
+  covering = Covering(circle, budget, finest_level)
+  ranges = covering.ranges()
+  for level in finest_level..=4 {
+    for stored in all_cells(level) {
+      found = ranges.filter(range => range.first <= stored.id <= range.last)
+      holders =
+        covering.cells.filter(covered => stored.ancestor(covered.cell.level()) == covered.cell)
+      expect found.map(range => range.is_inside) == holders.map(covered => covered.is_inside)
+    }
+  }
+}
+
+fn times_found(ranges: [IdRange], circle: Circle, place: Position, level: Level) -> Int {
+  id = Cell.at(place, level).id
+  ranges.count(
+    range => range.first <= id <= range.last and (range.is_inside or circle.contains(place))
+  )
+}
+
 test "a scan of the ranges finds what a look at every place does" (spot: Spot, reach: Reach) {
   circle = Circle(spot.position(), reach.meters())
-  level = each(12, max_level)
-  ranges = Covering(circle, 20, finest_level: level).ranges()
   var rng = random.new(2)
-  for _ in 0..50 {
-    place = plain.travel(circle.center, 2.0 * pi * rng.float(), 1.5 * circle.radius * rng.float())
-    id = Cell.at(place, level).id
-    times_found = ranges.count(
-      range => range.first <= id <= range.last and (range.is_inside or circle.contains(place))
-    )
-    expect times_found == Int(circle.contains(place))
+  places = List.filled_by(50, _ => {
+    plain.travel(circle.center, 2.0 * pi * rng.float(), 1.5 * circle.radius * rng.float())
+  })
+
+  for finest_level in 0..=max_level {
+    ranges = Covering(circle, 20, finest_level).ranges()
+    for place in places {
+      // A table may mix its levels, if none is coarser than the covering's finest.
+      for level in [finest_level, finest_level + rng.below(max_level + 1 - finest_level)] {
+        expect times_found(ranges, circle, place, level) == Int(circle.contains(place))
+      }
+    }
   }
 }
