@@ -59,6 +59,21 @@ pub proof fn a_position_has_one_cell(position: Position, cell: Cell) {
   one_container_at_a_level(cell, Cell.at(position, cell.level()), finest)
 }
 
+// So it doesn't matter at which level a place is stored, unless that's coarser than `cell`.
+pub proof fn a_position_is_held_alike(position: Position, level: Level, cell: Cell) {
+  require cell.level() <= level
+
+  spec stored = Cell.at(position, level)
+
+  claim cell.contains(stored) == cell.contains(Cell.at(position))
+
+  a_position_has_one_cell(position, stored)
+  containing_carries_on(cell, stored, Cell.at(position))
+  spec above = stored.widened(cell.level())
+  containing_carries_on(above, stored, Cell.at(position))
+  one_container_at_a_level(cell, above, Cell.at(position))
+}
+
 pub proof fn neighbors_are_mutual(cell: Cell, other: Cell) {
   claim cell.neighbors().has(other) == other.neighbors().has(cell)
 

@@ -4,6 +4,7 @@ import math { pi }
 import ./cap { Cap, Relation }
 import ./cell { Cell }
 import ./position { Position, earth_radius }
+import ./square { max_level }
 
 // The positions within `radius` meters of `center`, along the ground.
 pub type Circle { pub readonly center: Position, pub readonly radius: F64, shape: Shape }
@@ -55,4 +56,17 @@ table opposite(relation: Relation) -> Relation {
   :outside => :inside
   :partial => :partial
   :inside  => :outside
+}
+
+// Says that none of a place's cells is judged to be on the other side of the rim from the place.
+// This is code, and not a spec function, so that tests can try the very thing that proofs assume.
+internal fn Circle.cells_agree(self, place: Position) -> Bool {
+  other_side: Relation = if @contains(place) { :outside } else { :inside }
+  every level in 0..=max_level { @relation_to(Cell.at(place, level)) != other_side }
+}
+
+// This is all that covering_laws.stet assumes of the geometry. The prover can't follow sines and
+// cosines, so circle.tests tries it where it's closest to being false.
+pub proof fn cells_always_agree(center: Position, radius: F64, place: Position) {
+  tested claim if Circle(center, radius) returns circle { circle.cells_agree(place) }
 }

@@ -3,13 +3,14 @@
 // The search starts from the faces that the circle touches. It then takes whichever cell on the rim
 // is most worth splitting, and replaces it with the quarters that touch the circle, for as long as
 // the budget allows.
-part covering_proof
+part covering_laws, covering_proof
 
 must only panic explicitly
 
 import ./cap { Relation }
-import ./cell { Cell, divides }
+import ./cell as numbering { Cell, divides }
 import ./circle { Circle }
+import ./position { Position }
 import ./square { Face, Level, max_level }
 
 // The most cells that a covering may have. A large circle touches all six faces.

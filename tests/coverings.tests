@@ -158,18 +158,15 @@ fn times_found(ranges: [IdRange], circle: Circle, place: Position, level: Level)
 
 test "a scan of the ranges finds what a look at every place does" (spot: Spot, reach: Reach) {
   circle = Circle(spot.position(), reach.meters())
+  finest_level = each(0..=max_level)
+  ranges = Covering(circle, 20, finest_level).ranges()
   var rng = random.new(2)
-  places = List.filled_by(50, _ => {
-    plain.travel(circle.center, 2.0 * pi * rng.float(), 1.5 * circle.radius * rng.float())
-  })
+  for _ in 0..50 {
+    place = plain.travel(circle.center, 2.0 * pi * rng.float(), 1.5 * circle.radius * rng.float())
 
-  for finest_level in 0..=max_level {
-    ranges = Covering(circle, 20, finest_level).ranges()
-    for place in places {
-      // A table may mix its levels, if none is coarser than the covering's finest.
-      for level in [finest_level, finest_level + rng.below(max_level + 1 - finest_level)] {
-        expect times_found(ranges, circle, place, level) == Int(circle.contains(place))
-      }
+    // A table may mix its levels, if none is coarser than the covering's finest.
+    for level in [finest_level, finest_level + rng.below(max_level + 1 - finest_level)] {
+      expect times_found(ranges, circle, place, level) == Int(circle.contains(place))
     }
   }
 }

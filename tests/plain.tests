@@ -22,7 +22,7 @@ fn angle(from: Position, to: Position) -> F64 {
 }
 
 // In radians, clockwise from north.
-fn bearing(from: Position, to: Position) -> F64 {
+pub fn bearing(from: Position, to: Position) -> F64 {
   (east, north, _) = seen_from(from, to)
   east.atan2(north)
 }

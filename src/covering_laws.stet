@@ -1,0 +1,50 @@
+// What a covering means for the places in a table. All that these laws assume of the geometry is
+// `Circle.cells_agree`, at the one place that they speak of.
+part of covering
+
+// A place in the circle has its cell in the covering, and one in a cell that's marked as inside is
+// in the circle.
+pub proof fn a_covering_agrees_with_its_circle(
+  circle: Circle,
+  budget: Budget,
+  finest_level: Level,
+  place: Position,
+  level: Level,
+) {
+  require circle.cells_agree(place)
+  require level >= finest_level
+
+  spec cells = Covering(circle, budget, finest_level).cells
+  spec stored = Cell.at(place, level)
+
+  claim if circle.contains(place) { cells.any(covered => covered.cell.contains(stored)) }
+  claim every covered in cells {
+    if covered.is_inside and covered.cell.contains(stored) { circle.contains(place) }
+  }
+
+  holders_agree(circle, place)
+  holders_are_shared(place, level)
+  prove if circle.contains(place) { is_reached(circle, Cell.at(place)) }
+}
+
+proof fn holders_agree(circle: Circle, place: Position) {
+  require circle.cells_agree(place)
+
+  claim every cell: Cell {
+    if cell.contains(Cell.at(place)) {
+      circle.relation_to(cell) != if circle.contains(place) { :outside } else { :inside }
+    }
+  } by {
+    numbering.a_position_has_one_cell(place, cell)
+  }
+}
+
+proof fn holders_are_shared(place: Position, level: Level) {
+  claim every cell: Cell {
+    if cell.level() <= level {
+      cell.contains(Cell.at(place, level)) == cell.contains(Cell.at(place))
+    }
+  } by {
+    numbering.a_position_is_held_alike(place, level, cell)
+  }
+}
