@@ -41,6 +41,7 @@ fn level_mark(level: Level) -> Int { 1 << (2 * (max_level - level)) }
 
 // Returns none if no cell has this number.
 pub fn Cell.from_id(id: Int) -> Cell? {
+  claim never panics
   claim if result is some(cell) { cell.id == id }
 
   if is_cell_id(id) { Cell { id } } else { none }
@@ -56,6 +57,7 @@ pub fn Cell.of_face(face: Face) -> Cell {
 // Returns the cell at `level` that a position is in. A position on an edge is in just one of the
 // cells that meet there.
 pub fn Cell.at(position: Position, level: Level = max_level) -> Cell {
+  claim never panics
   claim result.level() == level
 
   // Only the finest level uses floats, so rounding can't make two levels disagree.
@@ -84,6 +86,7 @@ pub fn Cell.overlaps(self, other: Cell) -> Bool {
 // Returns the cell at `level` that contains this one, which is itself at its own level. Returns
 // none if `level` is finer than that.
 pub fn Cell.ancestor(self, level: Level) -> Cell? {
+  claim never panics
   claim (result is none) == (level > @level())
   claim if result is some(above) { above.level() == level and above.contains(self) }
 
@@ -101,6 +104,7 @@ fn Cell.widened(self, level: Level) -> Cell {
 
 // Returns none for a whole face.
 pub fn Cell.parent(self) -> Cell? {
+  claim never panics
   claim (result is none) == (@level() == 0)
   claim if result is some(parent) { parent.level() == @level() - 1 and parent.contains(self) }
 
@@ -109,6 +113,7 @@ pub fn Cell.parent(self) -> Cell? {
 
 // Returns the four quarters in the order of their numbers, or none at the finest level.
 pub fn Cell.children(self) -> [Cell; 4]? {
+  claim never panics
   claim (result is none) == (@level() == max_level)
   claim if result is some(children) {
     every child in children { child.level() == @level() + 1 and @contains(child) }
@@ -154,6 +159,7 @@ pub fn Cell.neighbor(self, side: Side) -> Cell {
 
 // Returns the cells across the bottom, right, top and left sides.
 pub fn Cell.neighbors(self) -> [Cell; 4] {
+  claim never panics
   claim every side: Side { result.has(@neighbor(side)) }
 
   [@neighbor(:bottom), @neighbor(:right), @neighbor(:top), @neighbor(:left)]

@@ -39,6 +39,7 @@ pub spec fn is_reached(circle: Circle, finest: Cell) -> Bool {
 
 // Covers the whole circle with at most `budget` cells, none of them finer than `finest_level`.
 pub fn Covering.new(circle: Circle, budget: Budget, finest_level: Level = max_level) -> Covering {
+  claim never panics
   claim terminates
   claim result.cells.size <= budget
   claim every finest: Cell {
@@ -72,6 +73,7 @@ pub data IdRange { first: Int, last: Int, is_inside: Bool }
 // one another and are marked alike share a range. The table's cells have to be at least as fine as
 // the covering's `finest_level`.
 pub fn Covering.ranges(self) -> List<IdRange> {
+  claim never panics
   claim are_apart(result)
   claim every stored: Cell, mark: Bool {
     if @suits(stored) {
