@@ -78,3 +78,8 @@ test "a position reads back from its direction" (spot: Spot) {
   position = spot.position()
   expect Position.toward(position.direction()).distance_to(position) < 1e-8
 }
+
+// The claim that a direction is within its square's edges starts from this.
+test "a direction is a unit vector" (spot: Spot) {
+  expect (spot.position().direction().length() - 1.0).abs() < 1e-15
+}

@@ -2,6 +2,8 @@
 //
 // A point of a face has coordinates u and v, each from -1 to 1. Straight lines on a face are great
 // circles on the sphere, so a cell's edges are too.
+part projection_laws
+
 import vectors { Vec3, vec3 }
 
 import ./curve
@@ -15,10 +17,17 @@ pub data Bounds { left: F64, right: F64, bottom: F64, top: F64 }
 // stay as it is, and tests/stored_keys.tests pins it.
 pub fn finest_square(direction: Vec3<F64>) -> Square {
   claim result.level == max_level
+  claim if is_about_a_unit(direction) { passes_within_edges(direction, result) }
 
   axis = direction.dominant_axis()
   face = if direction.component(axis) < 0.0 { axis + 3 } else { axis }
   seen = to_face(face, direction)
+  prove if is_about_a_unit(direction) { faces_forward(seen) } by { cases face }
+  proof if is_about_a_unit(direction) {
+    a_ratio_is_on_the_face(seen.x, seen.z)
+    a_ratio_is_on_the_face(seen.y, seen.z)
+  }
+
   Square { face, level: max_level, column: line_at(seen.x / seen.z), row: line_at(seen.y / seen.z) }
 }
 
@@ -80,35 +89,36 @@ pub fn from_face(face: Face, vector: Vec3<F64>) -> Vec3<F64> {
 fn coordinate_of(line: Int, level: Int) -> F64 {
   require 0 <= level <= max_level + 1, 0 <= line <= 1 << level
 
-  from_middle = F64(2 * line) / F64(1 << level) - 1.0
-  from_middle * (2.0 + from_middle.abs()) / 3.0
+  warped(F64(2 * line) / F64(1 << level) - 1.0)
 }
+
+fn warped(from_middle: F64) -> F64 { from_middle * (2.0 + from_middle.abs()) / 3.0 }
 
 // Returns the column or row of the finest level that a u or v is in.
 fn line_at(coordinate: F64) -> curve.Line {
+  claim if is_on_the_face(coordinate) { is_in_line(coordinate, result) }
+
   half = 0.5 * (1.0 + 3.0 * coordinate.abs()).sqrt()
   fraction = if coordinate >= 0.0 { half } else { 1.0 - half }
 
   // The clamp gives a face's far edge to its last line.
-  (fraction * F64(1 << max_level)).floor().to_int_clamped(0, (1 << max_level) - 1)
-}
-
-// Which of a square's corners touches the three other quarters of the square above it.
-pub spec fn inner_corner(quarter: Square) -> Int {
-  claim 0 <= result < 4
-
-  is_right = quarter.column % 2 == 1
-  if quarter.row % 2 == 1 {
-    if is_right { 0 } else { 1 }
-  } else {
-    if is_right { 3 } else { 2 }
+  line = (fraction * F64(1 << max_level)).floor().to_int_clamped(0, (1 << max_level) - 1)
+  proof {
+    if is_on_the_face(coordinate) {
+      spec exact = 2.0 * fraction - 1.0
+      spec low = F64(2 * line) / F64(1 << max_level) - 1.0
+      spec high = F64(2 * (line + 1)) / F64(1 << max_level) - 1.0
+      prove 0.4999 <= half <= 1.000_000_000_000_001
+      prove -1.001 <= exact <= 1.001
+      prove (warped(exact) - coordinate).abs() <= 3e-15
+      prove -1.001 <= low <= 1.001
+      prove -1.001 <= high <= 1.001
+      prove low <= exact + 3e-15
+      prove exact <= high + 3e-15
+      warping_keeps_order(low, exact)
+      warping_keeps_order(exact, high)
+    }
   }
-}
 
-pub proof fn quarters_meet_at_the_center(whole: Square, quarter: Square) {
-  require whole.contains(quarter), quarter.level == whole.level + 1
-
-  spec corner = bounds(quarter).corners()[inner_corner(quarter)]
-
-  claim identical(from_face(quarter.face, corner), center(whole))
+  line
 }
