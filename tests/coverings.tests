@@ -52,6 +52,11 @@ fn expect_sound(circle: Circle, budget: Budget, finest_level: Level) {
     } else {
       expect farthest > circle.radius - 1e-6
     }
+
+    // A cell that's inside the circle is never split.
+    if covered.cell.parent() is some(parent) {
+      expect plain.farthest(circle.center, parent) > circle.radius - 1e-6
+    }
   }
 }
 
