@@ -8,7 +8,7 @@ expect "{Cell.of_face(3)}" == "3/"
 expect "{Descent { face: 2, level: 4, turns: 0b11_01_11_00 }.cell()}" == "2/0313"
 
 test "a number that no cell has is refused" {
-  id = each(0, -1, 2, 8, 1 << 59, (6 << 59) + 1, Int.min_value(), Int.max_value())
+  id = each(0, -1, 2, 8, 1 << 59, 1 << 60, 1 << 61, (6 << 59) + 1, Int.min_value(), Int.max_value())
   expect Cell.from_id(id) is none
 }
 

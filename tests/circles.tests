@@ -50,6 +50,17 @@ fn expect_exact_relations(center: Position, cell: Cell) {
   expect Circle(center, (nearest + farthest) / 2.0).relation_to(cell) == :partial
   expect Circle(center, farthest - micrometer / 10.0).relation_to(cell) == :partial
   expect Circle(center, farthest + micrometer).relation_to(cell) == :inside
+
+  // A cell has to clear the rim by far more than rounding needs, since no test tries every
+  // rounding.
+  too_close = micrometer / 2.0
+  if nearest >= too_close {
+    expect Circle(center, nearest - too_close).relation_to(cell) == :partial
+  }
+
+  if farthest + too_close < half_way_around {
+    expect Circle(center, farthest + too_close).relation_to(cell) == :partial
+  }
 }
 
 test "any cell is judged to within a micrometer" (spot: Spot, descent: Descent) {
