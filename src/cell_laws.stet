@@ -68,9 +68,13 @@ pub proof fn a_position_is_held_alike(position: Position, level: Level, cell: Ce
   claim cell.contains(stored) == cell.contains(Cell.at(position))
 
   a_position_has_one_cell(position, stored)
+
+  // A cell that holds the stored one holds the finest one too.
   containing_carries_on(cell, stored, Cell.at(position))
   spec above = stored.widened(cell.level())
   containing_carries_on(above, stored, Cell.at(position))
+
+  // A cell that holds the finest one can only be the stored one's ancestor.
   one_container_at_a_level(cell, above, Cell.at(position))
 }
 
