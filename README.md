@@ -40,28 +40,41 @@ demo/main.stet does this with a table of towns. Build it with `stet build demo/m
 | `Circle(center, radius)` | A circle of any size from a point to the whole globe. It fails for a radius that's negative or NaN. |
 | `circle.contains(position)` | Whether a place is in the circle or on its rim |
 | `circle.relation_to(cell)` | `:inside`, `:outside` or `:partial` |
-| `Covering(circle, budget, finest_level)` | At most `budget` cells that cover the circle. If you store cells coarser than level 29, pass their level as `finest_level`, or scans will miss them. |
+| `Covering(circle, budget, finest_level)` | At most `budget` cells that cover the circle. If you store cells coarser than level 29, pass the coarsest one's level as `finest_level`, or scans can miss them or wrongly take them for inside. |
 | `covering.cells` | Each `cell` in the order of their numbers, with its mark `is_inside` |
 | `covering.ranges()` | The same as ranges of numbers, joined where they follow one another and are marked alike |
 
 A `Level` is from 0 to 29, a `Face` is from 0 to 5, and a `Budget` is 6 or more. Passing anything else panics, so check a number from outside with `Level.of(n)` or `Budget.of(n)`.
 
-The globe is a sphere of the Earth's mean radius (`earth_radius`), so distances can differ from the real Earth's by about half a percent. The projection and the Hilbert curve are those of Google's S2, and a cell's number is a quarter of its number there. A position that's right on an edge may get the cell on the other side of it from S2's.
+The globe is a sphere of the Earth's mean radius (`earth_radius`, 6,371,008.8 m), so distances can differ from the real Earth's by about half a percent. The projection and the Hilbert curve are those of Google's S2, and a cell's number is a quarter of its number there. A position that's right on an edge may get the cell on the other side of it from S2's.
 
 On average a covering has under 2.5 times its circle's area with a budget of 6, about 1.4 times with 20, and 1.1 times with 100. In bench/main.stet on one machine, a position's cell took 70 ns, a covering of 8 cells 9 µs, and one of a million cells 0.9 s and 45 MB.
 
 ## What's proved
+- `Position` and `Circle` refuse just the numbers that the table above says. A position keeps its latitude, and away from the poles it keeps a longitude that needn't wrap. A pole's longitude is 0, and equal positions are the same to the bit, so they have the same cells.
 - A position has exactly one cell at each level, and its parent is the position's cell at the level above.
+- A unit vector passes within the edges of the level 29 square that's found for it, give or take a tenth of a micrometer on the ground. Turning degrees into that vector, and corners back into degrees, is only tested.
 - Each square of each face's grid has one number. A cell's range holds the numbers of just the squares inside it, and its four children divide it between them.
-- A cell has four different neighbors at its level. Each shares an edge with it on the cube, and has it as a neighbor.
+- A cell's center is a corner of each of its children. The center of a level 29 cell, which has none, is only tested.
+- A cell has four different neighbors at its level. Each shares an edge with it on the cube, and has it as a neighbor. That their corners meet on the ground is only tested.
 - The search for a covering ends. The covering keeps to its budget and its finest level, and no two of its cells overlap.
 - A covering leaves out only what's in a cell that `relation_to` calls outside, and marks just those of its cells that `relation_to` calls inside.
-- A covering's ranges are in order and don't overlap. They hold just the level 29 cells that the covering does, with the same marks.
+- A covering's ranges are in order and don't overlap. Of the cells at its finest level or any finer one, they hold just those that the covering does, with the same marks.
+- `Cell.at`, `Cell.from_id`, `parent`, `ancestor`, `children`, `neighbors`, `Covering` and `ranges` never panic on arguments of the right types. That leaves out running out of memory, which a huge budget can do.
+
+### Proved from one assumption
+The assumption is that `relation_to` never calls one of a place's cells outside if `circle.contains` the place, or inside if it doesn't. That's `Circle.cells_agree` in src/circle.stet, and **it's only tested.** For any circle and place that it's true of, with the place stored at the covering's `finest_level` or a finer one, src/covering_laws.stet proves these:
+- If `circle.contains` the place, its cell is in one of the covering's cells.
+- If its cell is in one that's marked as inside, `circle.contains` it.
+- A scan like the example's finds it exactly once if it's in the circle, and otherwise doesn't find it.
 
 ## What's only tested
-The floating-point geometry is tested against separate, plain formulas, most of all at the poles, the date line, the cube's folds and the circle's rim.
-- That `relation_to` is right, and so that a covering includes the whole circle and its marks can be trusted. It's built to err only toward `:partial`, and only within a micrometer of the rim.
-- That a position lies within its cell's edges, that a pole or a place on the date line has one cell however it's written, and that distances are right.
-- How closely a covering fits, and that the numbers match S2's, at nine places.
+The prover can't follow sines and cosines. So that part of the geometry is tested against separate, plain formulas, most of all at the poles, the date line, the cube's folds and the circle's rim.
+- The assumption above, with places that are on a rim and a cell's edge at once, and with rims that are one float nearer or farther.
+- That `relation_to` errs only toward `:partial`, and only within a micrometer of the rim.
+- That distances are right, and so is `circle.contains`. That a longitude wraps without rounding, so that a place on the date line has one cell however it's written.
+- That stored numbers keep matching. tests/stored_keys.tests pins those of 38 places on edges and of every place at whole degrees, and pins 1,296 crossings of edges to the last bit. The numbers match S2's at nine other places.
+- How closely a covering fits, and that it never splits a cell that's inside the circle.
 
-The ranges of the angles that the geometry works out are checked at run time.
+## What's checked at run time
+A position's degrees are checked to be in range once they've been wrapped or worked out, in `Position`, `center` and `corners`. So is the angle that `Circle` works out from a radius. What's proved of those four calls is about the ones that return. Only a bug could make a check fail, and tests try the inputs at their limits.
