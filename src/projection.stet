@@ -103,6 +103,8 @@ fn line_at(coordinate: F64) -> curve.Line {
 
   // The clamp gives a face's far edge to its last line.
   line = (fraction * F64(1 << max_level)).floor().to_int_clamped(0, (1 << max_level) - 1)
+
+  // `fraction` undoes `warped` to within rounding, and lies between the line's two ends.
   proof {
     if is_on_the_face(coordinate) {
       spec exact = 2.0 * fraction - 1.0
