@@ -60,7 +60,7 @@ On average a covering has under 2.5 times its circle's area with a budget of 6, 
 - The search for a covering ends. The covering keeps to its budget and its finest level, and no two of its cells overlap.
 - A covering leaves out only what's in a cell that `relation_to` calls outside, and marks just those of its cells that `relation_to` calls inside.
 - A covering's ranges are in order and don't overlap. Of the cells at its finest level or any finer one, they hold just those that the covering does, with the same marks.
-- `Cell.at`, `Cell.from_id`, `parent`, `ancestor`, `children`, `neighbors`, `Covering` and `ranges` never panic on arguments of the right types. That leaves out running out of memory, which a huge budget can do.
+- `Cell.at`, `Cell.from_id`, `parent`, `ancestor`, `children`, `neighbors`, `Circle`, `Covering` and `ranges` never panic on arguments of the right types. That leaves out running out of memory, which a huge budget can do.
 
 ### Proved from one assumption
 The assumption is that `relation_to` never calls one of a place's cells outside if `circle.contains` the place, or inside if it doesn't. That's `Circle.cells_agree` in src/circle.stet, and **it's only tested.** For any circle and place that it's true of, with the place stored at the covering's `finest_level` or a finer one, src/covering_laws.stet proves these:
@@ -77,4 +77,4 @@ The prover can't follow sines and cosines. So that part of the geometry is teste
 - How closely a covering fits, and that it never splits a cell that's inside the circle.
 
 ## What's checked at run time
-A position's degrees are checked to be in range once they've been wrapped or worked out, in `Position`, `center` and `corners`. So is the angle that `Circle` works out from a radius. What's proved of those four calls is about the ones that return. Only a bug could make a check fail, and tests try the inputs at their limits.
+A position's degrees are checked to be in range once they've been wrapped or worked out, in `Position`, `center` and `corners`. What's proved of those three calls is about the ones that return. Only a bug could make the check fail, and tests try the inputs at their limits. Even so, a program that says `must not panic` can't be released if it makes those calls.

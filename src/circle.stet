@@ -20,6 +20,7 @@ pub BadRadius is Shown {
 
 // A radius that reaches the far side of the globe, or past it, takes in everything.
 pub fn Circle.new(center: Position, radius: F64) -> Circle fails BadRadius {
+  claim never panics
   claim succeeds == (radius >= 0.0)
   claim if succeeds { result.center == center and result.radius == radius }
 
@@ -29,6 +30,8 @@ pub fn Circle.new(center: Position, radius: F64) -> Circle fails BadRadius {
   shape: Shape = if angle <= pi / 2.0 {
     :within(Cap(center.direction(), angle))
   } else if radius < pi * earth_radius {
+    // This is the last float short of the far side, whose own angle rounds to more than pi.
+    prove radius <= 20_015_114.442_035_92
     :all_but(Cap(-center.direction(), pi - angle))
   } else {
     :everywhere
