@@ -8,6 +8,9 @@ import ./square { max_level }
 
 // The positions within `radius` meters of `center`, along the ground.
 pub type Circle { pub readonly center: Position, pub readonly radius: F64, shape: Shape }
+  // `contains` goes by the center and the radius, and `relation_to` by the shape, so a shape that's
+  // out of date would make coverings miss places.
+  claim @radius >= 0.0 and identical(@shape, shape_of(@center, @radius))
 
 // A circle that takes in more than half of the globe is kept as the cap that it leaves out.
 type Shape = within(Cap) | all_but(Cap) | everywhere
@@ -26,8 +29,16 @@ pub fn Circle.new(center: Position, radius: F64) -> Circle fails BadRadius {
 
   if radius.is_nan() or radius < 0.0 { fail BadRadius { radius } }
 
+  Circle { center, radius, shape: shape_of(center, radius) }
+}
+
+fn shape_of(center: Position, radius: F64) -> Shape {
+  require radius >= 0.0
+
+  claim never panics
+
   angle = radius / earth_radius
-  shape: Shape = if angle <= pi / 2.0 {
+  if angle <= pi / 2.0 {
     :within(Cap(center.direction(), angle))
   } else if radius < pi * earth_radius {
     // This is the last float short of the far side, whose own angle rounds to more than pi.
@@ -36,8 +47,6 @@ pub fn Circle.new(center: Position, radius: F64) -> Circle fails BadRadius {
   } else {
     :everywhere
   }
-
-  Circle { center, radius, shape }
 }
 
 // The rim counts as part of the circle.
