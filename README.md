@@ -54,7 +54,7 @@ On average a covering has under 2.5 times its circle's area with a budget of 6, 
 - `Position` and `Circle` refuse just the numbers that the table above says. A position keeps its latitude, and away from the poles it keeps a longitude that needn't wrap. A pole's longitude is 0, and equal positions are the same to the bit, so they have the same cells.
 - The shape that `relation_to` judges by is always the one worked out from the circle's own center and radius. That it's worked out correctly is only tested.
 - A position has exactly one cell at each level, and its parent is the position's cell at the level above.
-- A unit vector passes within the edges of the level 29 square that's found for it, give or take a tenth of a micrometer on the ground. Turning degrees into that vector, and corners back into degrees, is only tested.
+- A position's unit vector passes within the edges of the level 29 cell that `Cell.at` gives it, give or take a tenth of a micrometer on the ground. Turning degrees into a unit vector, and corners back into degrees, is only tested.
 - Each square of each face's grid has one number. A cell's range holds the numbers of just the squares inside it, and its four children divide it between them.
 - A cell's center is a corner of each of its children. The center of a level 29 cell, which has none, is only tested.
 - A cell has four different neighbors at its level. Each shares an edge with it on the cube, and has it as a neighbor. That their corners meet on the ground is only tested.

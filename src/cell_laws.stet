@@ -59,6 +59,18 @@ pub proof fn a_position_has_one_cell(position: Position, cell: Cell) {
   one_container_at_a_level(cell, Cell.at(position, cell.level()), finest)
 }
 
+// The other laws would hold of any cell that a position was always given, wherever it lay.
+pub proof fn a_position_is_within_its_cell(position: Position) {
+  spec direction = position.direction()
+
+  claim if projection.is_about_a_unit(direction) {
+    projection.passes_within_edges(direction, Cell.at(position).square())
+  }
+
+  spec finest = Cell.of_square(projection.finest_square(direction))
+  one_container_at_a_level(finest, Cell.at(position), finest)
+}
+
 // So it doesn't matter at which level a place is stored, unless that's coarser than `cell`.
 pub proof fn a_position_is_held_alike(position: Position, level: Level, cell: Cell) {
   require cell.level() <= level
