@@ -170,13 +170,14 @@ fn Draft.of_faces(circle: Circle, finest_level: Level) -> Draft {
 
 // Splits the open cell that's most worth it, or settles it if its quarters wouldn't fit.
 fn Draft.decide_next(edit self, budget: Budget) {
+  proved require @open.size > 0
   proved require @is_sound() and @is_cover() and @size() <= budget
 
   claim identical(@circle, old @circle) and @finest_level == old @finest_level
   claim @is_sound() and @is_cover() and @size() <= budget
-  claim if old @open.size > 0 { @undecided() < (old self).undecided() }
+  claim @undecided() < (old self).undecided()
 
-  candidate = @open.pop(goes_first) else return
+  candidate = @open.pop(goes_first) else panic("a cell is open")
   prove every probe: Cell {
     @holders(probe) + Int(candidate.cell.contains(probe)) == (old self).holders(probe)
   }
