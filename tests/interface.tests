@@ -1,0 +1,30 @@
+// Makes the calls that are otherwise only tested in src/, where a test would still pass if users
+// could no longer make them.
+import spherecells { Cell, Position, PositionError, Side }
+
+test "a stored number gives its cell back" {
+  cell = Cell.at(Position(48.8606, 2.3376), 12)
+  expect Cell.from_id(cell.id) == cell and Cell.from_id(0) is none
+  expect cell.face() == 2 and "{cell}" == "2/033303031301"
+}
+
+test "a cell overlaps its face, and not its neighbors" {
+  cell = Cell.at(Position(0.0, 44.9), 3)
+  expect cell.overlaps(Cell.of_face(0)) and Cell.of_face(0).overlaps(cell)
+  expect not cell.overlaps(cell.neighbor(each(Side.all)))
+}
+
+test "on the face at longitude 0, the top is north and the right is east" {
+  (side, latitude, longitude) = each(
+    (Side.bottom, -90.0, 0.0),
+    (Side.right, 0.0, 90.0),
+    (Side.top, 90.0, 0.0),
+    (Side.left, 0.0, -90.0),
+  )
+  expect Cell.of_face(0).neighbor(side).center() == Position(latitude, longitude)
+}
+
+test "a user can tell which of a position's numbers was refused" {
+  expect Position(91.0, 0.0) fails PositionError.bad_latitude(_)
+  expect Position(0.0, F64.infinity()) fails PositionError.bad_longitude(_)
+}
