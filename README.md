@@ -48,7 +48,7 @@ A `Level` is from 0 to 29, a `Face` is from 0 to 5, and a `Budget` is 6 or more.
 
 The globe is a sphere of the Earth's mean radius (`earth_radius`, 6,371,008.8 m), so distances can differ from the real Earth's by about half a percent. The projection and the Hilbert curve are those of Google's S2, and a cell's number is a quarter of its number there. A position that's right on an edge may get the cell on the other side of it from S2's.
 
-On average a covering has under 2.5 times its circle's area with a budget of 6, about 1.4 times with 20, and 1.1 times with 100. In bench/main.stet on one machine, a position's cell took 70 ns, a covering of 8 cells 9 µs, and one of a million cells 0.9 s and 45 MB.
+For a radius of a meter or more, a covering has on average under 2.5 times its circle's area with a budget of 6, about 1.4 times with 20, and 1.1 times with 100. In bench/main.stet on one machine, a position's cell took 70 ns, a covering of 8 cells 9 µs, and one of a million cells 0.9 s and 45 MB.
 
 ## What's proved
 - `Position` and `Circle` refuse just the numbers that the table above says. A position keeps its latitude, and away from the poles it keeps a longitude that needn't wrap. A pole's longitude is 0, and equal positions are the same to the bit, so they have the same cells.
