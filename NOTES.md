@@ -1,12 +1,7 @@
 # Notes
 
 ## Open questions
-- SPEC.md gives a circle's radius no unit. It's in meters along the ground, on a sphere of the Earth's mean radius.
-- SPEC.md names no finest level. It's 29, where a cell is about 2 cm across, so that every cell's number is positive in a signed 64-bit column.
-- Should `Covering` make its caller say at which level the table is stored? It assumes 29, so a caller who stores level 12 and leaves out `finest_level` silently misses places: the Louvre isn't found within 1,500 m of (48.8566, 2.3522). Requiring the argument would stop that, but would break today's callers.
-- Must the numbers match S2's on the cube's folds? A tie between faces goes to the first axis here, and as far as we recall to the last there, which affects 8 places at whole degrees, such as (19, 45). Matching would break rule 8.
-- Should a budget have an upper limit? It has none, and a covering takes memory in proportion. With `Int.max_value()`, a radius of 10 km gives 11 million cells in 210 MB, and a radius of 1,000 km would need about a hundred times that.
-- Is a cell that touches the rim "wholly inside"? It's only marked if it clears the rim by 0.64 micrometers, so a covering of the northern half of the globe marks no cell along the equator. Marking those would let rounding break rule 7.
+None.
 
 ## Rules that must always hold
 1. A position has exactly one cell at each level, however it's written, and that cell is inside its cell at the level above.
@@ -17,10 +12,14 @@
 6. A covering never overlaps itself, so I never find a place twice.
 7. If a cell is marked as inside, every place in it is in the circle.
 8. A position's number never changes, even if it's on an edge, so the keys that I've stored still match.
+9. I can't get a covering without saying how fine its cells may be.
+10. If I give my table's level, or the coarsest if it mixes levels, a scan finds each place in the circle once, and no other.
 
 ## Other rules
-- A position on an edge or a corner belongs to one of the cells that meet there. Which one is up to rounding, and where that leaves a tie, it's the face with the lowest `face % 3`, and then the higher column or row.
+- A position on an edge or a corner belongs to one of the cells that meet there. Which one is up to rounding, and where that leaves a tie, it's the face with the lowest `face % 3`, and then the higher column or row. That holds whatever S2 does with a tie, since keys may be stored.
 - A pole's longitude reads back as 0, and any other longitude as more than -180 and at most 180.
 - A cell prints as its face and then the child taken at each level, as in `2/0313`.
+- A cell is only marked as inside if it clears the rim by 0.64 micrometers, so that rounding can't break rule 7. One that just touches the rim isn't, so a covering of the northern half of the globe marks no cell along the equator.
+- A budget has no upper limit, and memory grows with it. With `Int.max_value()` at level 29, a radius of 10 km gives 11 million cells in 210 MB, and a radius of 1,000 km would need about a hundred times that.
 - A covering doesn't split a cell that's inside the circle, so it may use less than its budget.
 - A larger budget fits closer on average, but not always. At worst, one more cell has been seen to add a fifth to a covering's area.
