@@ -8,19 +8,23 @@ Add the package with `stet add DIR geo/spherecells`, where DIR is this folder.
 ```stet
 import geo/spherecells { Cell, Circle, Covering, Position }
 
+const table_level = 29  // Use the same level to store and to search.
+
 fn main() {
   louvre = Position(48.8606, 2.3376)  // Latitude and longitude, in degrees.
-  id = Cell.at(louvre).id  // This is the key to store.
+  id = Cell.at(louvre, table_level).id  // This is the key to store.
 
   circle = Circle(Position(48.8566, 2.3522), 5000.0)  // The radius is in meters.
-  for range in Covering(circle, budget: 20).ranges() {
+  for range in Covering(circle, budget: 20, finest_level: table_level).ranges() {
     // A covering is larger than its circle, so check what you find unless it's marked as inside.
     if range.first <= id <= range.last and (range.is_inside or circle.contains(louvre)) {
-      Console.print("The Louvre is within 5 km, in cell {Cell.at(louvre, 12)}")
+      Console.print("The Louvre is within 5 km, under the key {id}")
     }
   }
 }
 ```
+
+`finest_level` is the level at which your table is stored. For a table of mixed levels, pass the coarsest. **A level finer than the table's still loses places,** and can take some outside the circle for inside. The package never sees your table, so it can't tell. A coarser level is safe, but can leave more rows to check.
 
 demo/main.stet does this with a table of towns. Build it with `stet build demo/main.stet -o tmp/demo`, and run tmp/demo.
 
@@ -40,7 +44,7 @@ demo/main.stet does this with a table of towns. Build it with `stet build demo/m
 | `Circle(center, radius)` | A circle of any size from a point to the whole globe. It fails for a radius that's negative or NaN. |
 | `circle.contains(position)` | Whether a place is in the circle or on its rim |
 | `circle.relation_to(cell)` | `:inside`, `:outside` or `:partial` |
-| `Covering(circle, budget, finest_level)` | At most `budget` cells that cover the circle. If you store cells coarser than level 29, pass the coarsest one's level as `finest_level`, or scans can miss them or wrongly take them for inside. |
+| `Covering(circle, budget, finest_level)` | At most `budget` cells that cover the circle. None is finer than `finest_level`, which is your table's level. |
 | `covering.cells` | Each `cell` in the order of their numbers, with its mark `is_inside` |
 | `covering.ranges()` | The same as ranges of numbers, joined where they follow one another and are marked alike |
 

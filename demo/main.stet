@@ -2,6 +2,9 @@
 // searches cross the date line and the North Pole with no special case.
 import spherecells { Cell, Circle, Covering, Position }
 
+// Storing and searching both go by this. A search at a finer level than the table's loses towns.
+const table_level = 29
+
 const towns: [(Str, F64, F64)] = [
   ("Alert", 82.50, -62.35),
   ("Amsterdam", 52.37, 4.90),
@@ -23,7 +26,7 @@ fn sorted_rows() -> List<Row> {
   var rows = List<Row>()
   for (name, latitude, longitude) in towns {
     position = Position(latitude, longitude)
-    rows.push(Row { cell_id: Cell.at(position).id, name, position })
+    rows.push(Row { cell_id: Cell.at(position, table_level).id, name, position })
   }
 
   rows.sort_by_int(row => row.cell_id)
@@ -32,7 +35,7 @@ fn sorted_rows() -> List<Row> {
 
 fn names_within(rows: [Row], circle: Circle) -> List<Text> {
   var names = List<Text>()
-  for range in Covering(circle, budget: 12).ranges() {
+  for range in Covering(circle, budget: 12, finest_level: table_level).ranges() {
     // In SQL, this is WHERE cell_id BETWEEN first AND last.
     start = rows.partition_point(row => row.cell_id < range.first)
     end = rows.partition_point(row => row.cell_id <= range.last)
