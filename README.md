@@ -24,9 +24,9 @@ fn main() {
 }
 ```
 
-`finest_level` is the level at which your table is stored. For a table of mixed levels, pass the coarsest. **A level finer than the table's still loses places,** and can take some outside the circle for inside. The package never sees your table, so it can't tell. A coarser level is safe, but can leave more rows to check.
+`finest_level` is the level at which your table is stored. It has no default, so a program that leaves it out doesn't build. For a table of mixed levels, pass the coarsest. **A level finer than the table's still loses places,** and can take some outside the circle for inside. The package never sees your table, so it can't tell. A coarser level is safe, but can leave more rows to check.
 
-demo/main.stet does this with a table of towns. Build it with `stet build demo/main.stet -o tmp/demo`, and run tmp/demo.
+demo/main.stet stores and searches a table of towns. Build it with `stet build demo/main.stet -o tmp/demo`, and run tmp/demo.
 
 ## Calls
 | Call | What it gives |
@@ -52,7 +52,7 @@ A `Level` is from 0 to 29, a `Face` is from 0 to 5, and a `Budget` is 6 or more.
 
 The globe is a sphere of the Earth's mean radius (`earth_radius`, 6,371,008.8 m), so distances can differ from the real Earth's by about half a percent. The projection and the Hilbert curve are those of Google's S2, and a cell's number is a quarter of its number there. A position that's right on an edge may get the cell on the other side of it from S2's.
 
-For a radius of a meter or more, a covering has on average under 2.5 times its circle's area with a budget of 6, about 1.4 times with 20, and 1.1 times with 100. In bench/main.stet on one machine, a position's cell took 70 ns, a covering of 8 cells 9 µs, and one of a million cells 0.9 s and 45 MB.
+At level 29, and for a radius of a meter or more, a covering has on average under 2.5 times its circle's area with a budget of 6, about 1.4 times with 20, and 1.1 times with 100. In bench/main.stet on one machine, a position's cell took 70 ns, a covering of 8 cells 9 µs, and one of a million cells 0.9 s and 45 MB.
 
 ## What's proved
 - `Position` and `Circle` refuse just the numbers that the table above says. A position keeps its latitude, and away from the poles it keeps a longitude that needn't wrap. A pole's longitude is 0, and equal positions are the same to the bit, so they have the same cells.
@@ -80,6 +80,8 @@ The prover can't follow sines and cosines. So that part of the geometry is teste
 - That distances are right, and so is `circle.contains`. That a longitude wraps without rounding, so that a place on the date line has one cell however it's written.
 - That stored numbers keep matching. tests/stored_keys.tests pins those of 38 places on edges and of every place at whole degrees, and pins 1,296 crossings of edges to the last bit. The numbers match S2's at nine other places.
 - How closely a covering fits, and that it never splits a cell that's inside the circle.
+
+The compiler is what refuses a call to `Covering` with no level. test/level_is_required.sh tries one, and fails if it builds.
 
 ## What's checked at run time
 A position's degrees are checked to be in range once they've been wrapped or worked out, in `Position`, `center` and `corners`. What's proved of those three calls is about the ones that return. Only a bug could make the check fail, and tests try the inputs at their limits. Even so, a program that says `must not panic` can't be released if it makes those calls.

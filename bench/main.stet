@@ -1,6 +1,6 @@
 // Times the package's calls, and one very large covering.
 import random
-import spherecells { Cell, Circle, Covering, Position }
+import spherecells { Cell, Circle, Covering, Position, max_level }
 import extra/timing
 
 fn main() {
@@ -17,13 +17,13 @@ fn main() {
   report = timing.run((edit bench) => {
     bench.time("a position's cell", some_positions, position => Cell.at(position))
     bench.time("four neighbors", some_cells, cell => cell.neighbors())
-    bench.time("a covering of 8", some_circles, circle => Covering(circle, 8))
-    bench.time("a covering of 100", some_circles, circle => Covering(circle, 100))
+    bench.time("a covering of 8", some_circles, circle => Covering(circle, 8, max_level))
+    bench.time("a covering of 100", some_circles, circle => Covering(circle, 100, max_level))
   })
 
   Console.print(report.text())
 
   start = Clock.monotonic()
-  large = Covering(Circle(Position(35.0, 45.0), 5e6), 1_000_000)
+  large = Covering(Circle(Position(35.0, 45.0), 5e6), 1_000_000, max_level)
   Console.print("a covering of {large.cells.size} in {Clock.monotonic() - start}")
 }

@@ -38,7 +38,9 @@ pub spec fn is_reached(circle: Circle, finest: Cell) -> Bool {
 }
 
 // Covers the whole circle with at most `budget` cells, none of them finer than `finest_level`.
-pub fn Covering.new(circle: Circle, budget: Budget, finest_level: Level = max_level) -> Covering {
+// Pass the level at which the table is stored, or the coarsest if it mixes levels. There's no
+// default, since a scan silently loses places if the level is finer than the table's.
+pub fn Covering.new(circle: Circle, budget: Budget, finest_level: Level) -> Covering {
   claim never panics
   claim terminates
   claim result.cells.size <= budget

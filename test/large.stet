@@ -1,12 +1,12 @@
 // Covers circles with a large budget, and looks up many places in each covering.
-import spherecells { Cell, Circle, Covering, Position }
+import spherecells { Cell, Circle, Covering, Position, max_level }
 
 const budget = 200_000
 
 data Wrong { problem: Text }
 
 fn check_circle(circle: Circle) {
-  covering = Covering(circle, budget)
+  covering = Covering(circle, budget, max_level)
   if not (budget - 3 <= covering.cells.size <= budget) {
     fail Wrong { problem: "a budget of {budget} gave {covering.cells.size} cells" }
   }

@@ -77,19 +77,19 @@ test "it keeps them at the poles, the date line and the cube's corners" {
 
 test "a position on the rim is in exactly one cell" (center: Spot, rim: Spot, budget: SmallBudget) {
   (from, to) = (center.position(), rim.position())
-  covering = Covering(Circle(from, from.distance_to(to)), budget)
+  covering = Covering(Circle(from, from.distance_to(to)), budget, max_level)
   expect covering.cells.count(covered => covered.cell.contains(Cell.at(to))) == 1
 }
 
 test "the whole globe is its six faces" {
-  covering = Covering(Circle(Position(12.0, 34.0), F64.infinity()), each(6, 1000))
+  covering = Covering(Circle(Position(12.0, 34.0), F64.infinity()), each(6, 1000), max_level)
   expect covering.cells.map(covered => covered.cell) == all_cells(0)
   expect covering.cells.all(covered => covered.is_inside)
 }
 
 test "a point is covered by its finest cell, whatever the budget" {
   place = Position(48.8566, 2.3522)
-  covering = Covering(Circle(place, 0.0), each(6, Int.max_value()))
+  covering = Covering(Circle(place, 0.0), each(6, Int.max_value()), max_level)
   expect covering.cells.map(covered => (covered.cell, covered.is_inside))
     == [(Cell.at(place), false)]
 }
@@ -108,7 +108,7 @@ test "a larger budget gives a closer fit" {
     center = Position(180.0 * rng.float() - 90.0, 360.0 * rng.float())
     radius = 1e5 + 1e5 * rng.float()
     circle_area = 2.0 * pi * earth_radius * earth_radius * (1.0 - (radius / earth_radius).cos())
-    cells = Covering(Circle(center, radius), budget).cells
+    cells = Covering(Circle(center, radius), budget, max_level).cells
     total += cells.sum(covered => plain.area(covered.cell)) / circle_area
   }
 
@@ -116,12 +116,12 @@ test "a larger budget gives a closer fit" {
 }
 
 test "the whole globe is one range" {
-  ranges = Covering(Circle(Position(0.0, 0.0), F64.infinity()), 6).ranges()
+  ranges = Covering(Circle(Position(0.0, 0.0), F64.infinity()), 6, max_level).ranges()
   expect ranges == [IdRange { first: 1, last: Cell.of_face(5).last_id(), is_inside: true }]
 }
 
 test "the ranges hold just the covering's cells" (spot: Spot, reach: Reach, budget: SmallBudget) {
-  covering = Covering(Circle(spot.position(), reach.meters()), budget)
+  covering = Covering(Circle(spot.position(), reach.meters()), budget, max_level)
   ranges = covering.ranges()
   for covered in covering.cells {
     holders = ranges.filter(
