@@ -1,7 +1,7 @@
 # Notes
 
 ## Open questions
-None.
+- Is it enough that the error for a missing `finest_level` only names it in a program inside this folder? After `stet add`, the program still doesn't build, but the compiler says only that `Covering` "takes 3 arguments, but this call passes 2". It left the signature out for another added package too, and we found no way for a package to change that. README.md quotes the message and says what to add.
 
 ## Rules that must always hold
 1. A position has exactly one cell at each level, however it's written, and that cell is inside its cell at the level above.

@@ -24,7 +24,9 @@ fn main() {
 }
 ```
 
-`finest_level` is the level at which your table is stored. It has no default, so a program that leaves it out doesn't build. For a table of mixed levels, pass the coarsest. **A level finer than the table's still loses places,** and can take some outside the circle for inside. The package never sees your table, so it can't tell. A coarser level is safe, but can leave more rows to check.
+`finest_level` is the level at which your table is stored. For a table of mixed levels, pass the coarsest. **A level finer than the table's still loses places,** and can take some outside the circle for inside. The package never sees your table, so it can't tell. A coarser level is safe, but can leave more rows to check.
+
+`finest_level` has no default, so a program that leaves it out doesn't build. If the compiler says that `Covering` "takes 3 arguments, but this call passes 2", add your table's level. Calls that used to leave it out got 29.
 
 demo/main.stet stores and searches a table of towns. Build it with `stet build demo/main.stet -o tmp/demo`, and run tmp/demo.
 
