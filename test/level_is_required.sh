@@ -31,5 +31,5 @@ build 'Covering(circle, budget: 20, finest_level: 12)' || fail "A call with a le
 
 if build 'Covering(circle, budget: 20)'; then fail "A call with no level builds."; fi
 
-# The compiler only gives the signature because the program is in the package's folder (NOTES.md).
+# The compiler only gives the signature because the program is in the package's folder.
 grep -q 'error: .*finest_level' "$work/log" || fail "The error doesn't name finest_level."
