@@ -2,11 +2,11 @@
 
 pub module
 
-import ./src/cap
 import ./src/cell
 import ./src/circle
 import ./src/covering
 import ./src/position
+import ./src/shape
 import ./src/square
 
 pub const earth_radius = position.earth_radius
@@ -23,5 +23,7 @@ pub type IdRange = covering.IdRange
 pub type Level = square.Level
 pub type Position = position.Position
 pub type PositionError = position.PositionError
-pub type Relation = cap.Relation
+pub type Relation = shape.Relation
 pub type Side = square.Side
+
+pub trait Shape = shape.Shape

@@ -7,15 +7,8 @@ import math { pi }
 import vectors { Vec3, vec3 }
 
 import ./projection { Bounds }
+import ./shape { Relation, margin }
 import ./square { Square }
-
-// How a cell lies against a circle. `partial` means that the circle's rim crosses it, or comes too
-// close to tell.
-pub type Relation = outside | partial | inside
-
-// A cell has to clear the rim by this many radians to count as inside or outside. That's 0.64
-// micrometers on the ground, and about a hundred times what rounding can move either of them.
-const margin = 1e-13
 
 // `inner` and `outer` are the squared distances from `axis` of the two sides of the margin.
 pub type Cap { axis: Vec3<F64>, inner: F64, outer: F64 }

@@ -1,19 +1,19 @@
 // Circles on the globe, of any size from a point to all of it.
 import math { pi }
 
-import ./cap { Cap, Relation }
+import ./cap { Cap }
 import ./cell { Cell }
 import ./position { Position, earth_radius }
-import ./square { max_level }
+import ./shape { Relation, Shape, cells_agree }
 
 // The positions within `radius` meters of `center`, along the ground.
-pub type Circle { pub readonly center: Position, pub readonly radius: F64, shape: Shape }
-  // `contains` goes by the center and the radius, and `relation_to` by the shape, so a shape that's
+pub type Circle { pub readonly center: Position, pub readonly radius: F64, form: Form }
+  // `contains` goes by the center and the radius, and `relation_to` by the form, so a form that's
   // out of date would make coverings miss places.
-  claim @radius >= 0.0 and identical(@shape, shape_of(@center, @radius))
+  claim @radius >= 0.0 and identical(@form, form_of(@center, @radius))
 
 // A circle that takes in more than half of the globe is kept as the cap that it leaves out.
-type Shape = within(Cap) | all_but(Cap) | everywhere
+type Form = within(Cap) | all_but(Cap) | everywhere
 
 pub data BadRadius { radius: F64 }
 
@@ -29,10 +29,10 @@ pub fn Circle.new(center: Position, radius: F64) -> Circle fails BadRadius {
 
   if radius.is_nan() or radius < 0.0 { fail BadRadius { radius } }
 
-  Circle { center, radius, shape: shape_of(center, radius) }
+  Circle { center, radius, form: form_of(center, radius) }
 }
 
-fn shape_of(center: Position, radius: F64) -> Shape {
+fn form_of(center: Position, radius: F64) -> Form {
   require radius >= 0.0
 
   claim never panics
@@ -57,7 +57,7 @@ pub fn Circle.contains(self, position: Position) -> Bool {
 // `inside` and `outside` can be relied on for every position in the cell. A cell that's within a
 // micrometer of the rim may be `partial` without crossing it.
 pub fn Circle.relation_to(self, cell: Cell) -> Relation {
-  match @shape {
+  match @form {
     :within(cap) => cap.relation_to(cell.square())
     :all_but(cap) => opposite(cap.relation_to(cell.square()))
     :everywhere => :inside
@@ -70,15 +70,13 @@ table opposite(relation: Relation) -> Relation {
   :inside  => :outside
 }
 
-// Says that none of a place's cells is judged to be on the other side of the rim from the place.
-// This is code, and not a spec function, so that tests can try the very thing that proofs assume.
-internal fn Circle.cells_agree(self, place: Position) -> Bool {
-  other_side: Relation = if @contains(place) { :outside } else { :inside }
-  every level in 0..=max_level { @relation_to(Cell.at(place, level)) != other_side }
+pub Circle is Shape {
+  fn contains(self, position: Position) -> Bool { @contains(position) }
+  fn relation_to(self, cell: Cell) -> Relation { @relation_to(cell) }
 }
 
-// This is all that covering_laws.stet assumes of the geometry. The prover can't follow sines and
+// This is all that covering_laws.stet assumes of a circle. The prover can't follow sines and
 // cosines, so circle.tests tries it where it's closest to being false.
 pub proof fn cells_always_agree(center: Position, radius: F64, place: Position) {
-  tested claim if Circle(center, radius) returns circle { circle.cells_agree(place) }
+  tested claim if Circle(center, radius) returns circle { cells_agree(circle, place) }
 }

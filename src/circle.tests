@@ -10,7 +10,7 @@ import ./square { Level }
 fn expect_agreement(center: Position, place: Position) {
   reach = center.distance_to(place)
   for radius in [reach, reach.nextafter(0.0), reach.nextafter(1e9)] {
-    expect Circle(center, radius).cells_agree(place)
+    expect cells_agree(Circle(center, radius), place)
   }
 }
 

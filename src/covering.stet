@@ -1,22 +1,22 @@
-// Covers a circle with cells of mixed sizes.
+// Covers a shape with cells of mixed sizes.
 //
-// The search starts from the faces that the circle touches. It then takes whichever cell on the rim
-// is most worth splitting, and replaces it with the quarters that touch the circle, for as long as
-// the budget allows.
+// The search starts from the faces that the shape touches. It then takes whichever cell on the
+// border is most worth splitting, and replaces it with the quarters that touch the shape, for as
+// long as the budget allows.
 part covering_laws, covering_proof
 
 must only panic explicitly
 
-import ./cap { Relation }
 import ./cell as numbering { Cell, divides }
 import ./circle { Circle }
 import ./position { Position }
+import ./shape as shapes { Relation, Shape, cells_agree }
 import ./square { Face, Level, max_level }
 
-// The most cells that a covering may have. A large circle touches all six faces.
+// The most cells that a covering may have. A large shape can touch all six faces.
 pub type Budget = Int where it >= 6
 
-// If `is_inside` is true, every position in the cell is in the circle.
+// If `is_inside` is true, every position in the cell is in the shape.
 pub data CoveredCell { cell: Cell, is_inside: Bool }
 
 // The cells are in the order of their numbers.
@@ -30,42 +30,51 @@ pub spec fn is_in_order(cells: [CoveredCell]) -> Bool {
   }
 }
 
-// Says that no cell around this finest one is judged to be outside the circle.
-pub spec fn is_reached(circle: Circle, finest: Cell) -> Bool {
+// Says that no cell around this finest one is judged to be outside the shape.
+pub spec fn is_reached(shape: any Shape, finest: Cell) -> Bool {
   finest.level() == max_level and every cell: Cell {
-    if cell.contains(finest) { circle.relation_to(cell) != :outside }
+    if cell.contains(finest) { shape.relation_to(cell) != :outside }
   }
 }
 
-// Covers the whole circle with at most `budget` cells, none of them finer than `finest_level`.
+// Covers the whole shape with at most `budget` cells, none of them finer than `finest_level`.
 // Pass the level at which the table is stored, or the coarsest if it mixes levels. There's no
 // default, since a scan silently loses places if the level is finer than the table's.
-pub fn Covering.new(circle: Circle, budget: Budget, finest_level: Level) -> Covering {
+pub fn Covering.of(shape: any Shape, budget: Budget, finest_level: Level) -> Covering {
   claim never panics
   claim terminates
   claim result.cells.size <= budget
   claim every finest: Cell {
-    if is_reached(circle, finest) { result.cells.any(covered => covered.cell.contains(finest)) }
+    if is_reached(shape, finest) { result.cells.any(covered => covered.cell.contains(finest)) }
   }
 
   claim every covered in result.cells {
     covered.cell.level() <= finest_level
-      and circle.relation_to(covered.cell) == if covered.is_inside { :inside } else { :partial }
+      and shape.relation_to(covered.cell) == if covered.is_inside { :inside } else { :partial }
   }
 
-  var draft = Draft.of_faces(circle, finest_level)
+  var draft = Draft.of_faces(shape, finest_level)
   while not draft.open.is_empty() {
-    invariant identical(draft.circle, circle) and draft.finest_level == finest_level
-    invariant draft.is_sound() and draft.is_cover() and draft.size() <= budget
+    invariant draft.finest_level == finest_level
+    invariant draft.is_sound(shape) and draft.is_cover(shape) and draft.size() <= budget
     decreases draft.undecided()
 
-    draft.decide_next(budget)
+    draft.decide_next(shape, budget)
   }
 
   var cells = take draft.settled
   cells.sort_by_int(covered => covered.cell.id)
   proof lone_holders_are_in_order(cells)
   Covering { cells }
+}
+
+// `Covering.of` for a circle. It stays apart since callers may write the label `circle:`.
+pub fn Covering.new(circle: Circle, budget: Budget, finest_level: Level) -> Covering {
+  claim never panics
+  claim terminates
+  claim identical(result, Covering.of(circle, budget, finest_level))
+
+  Covering.of(circle, budget, finest_level)
 }
 
 // The cell numbers from `first` to `last`, both included.
@@ -132,51 +141,46 @@ pub spec fn is_in_cells(cells: [CoveredCell], cell: Cell, is_inside: Bool) -> Bo
 
 data Judged { cell: Cell, relation: Relation }
 
-fn judge(circle: Circle, cell: Cell) -> Judged {
-  Judged { cell, relation: circle.relation_to(cell) }
+fn judge(shape: any Shape, cell: Cell) -> Judged {
+  Judged { cell, relation: shape.relation_to(cell) }
 }
 
 fn is_needed(judged: Judged) -> Bool { judged.relation != :outside }
 
-// A cell on the rim that may yet be split.
+// A cell on the border that may yet be split.
 data Candidate { cell: Cell, quarters: [Judged; 4], worth: F64 }
 
-// Between them, the settled and the open cells cover the circle.
-data Draft {
-  circle: Circle,
-  finest_level: Level,
-  settled: List<CoveredCell> = [],
-  open: Heap<Candidate> = Heap(),
-}
+// Between them, the settled and the open cells cover the shape.
+data Draft { finest_level: Level, settled: List<CoveredCell> = [], open: Heap<Candidate> = Heap() }
 
 fn Draft.size(self) -> Int { @settled.size + @open.size }
 
-fn Draft.of_faces(circle: Circle, finest_level: Level) -> Draft {
-  claim identical(result.circle, circle) and result.finest_level == finest_level
-  claim result.is_sound() and result.is_cover() and result.size() <= 6
+fn Draft.of_faces(shape: any Shape, finest_level: Level) -> Draft {
+  claim result.finest_level == finest_level
+  claim result.is_sound(shape) and result.is_cover(shape) and result.size() <= 6
 
-  var draft = Draft { circle, finest_level }
+  var draft = Draft { finest_level }
   for face in 0..6 {
-    invariant draft.is_sound() and draft.size() <= face
+    invariant draft.is_sound(shape) and draft.size() <= face
     invariant every finest: Cell {
       draft.holders(finest) <= Int(finest.face() < face)
-        and (if is_reached(circle, finest) and finest.face() < face { draft.holders(finest) == 1 })
+        and (if is_reached(shape, finest) and finest.face() < face { draft.holders(finest) == 1 })
     }
 
     proof a_face_holds_its_cells(face)
-    draft.add(judge(circle, Cell.of_face(face)))
+    draft.add(shape, judge(shape, Cell.of_face(face)))
   }
 
   draft
 }
 
 // Splits the open cell that's most worth it, or settles it if its quarters wouldn't fit.
-fn Draft.decide_next(edit self, budget: Budget) {
+fn Draft.decide_next(edit self, shape: any Shape, budget: Budget) {
   proved require @open.size > 0
-  proved require @is_sound() and @is_cover() and @size() <= budget
+  proved require @is_sound(shape) and @is_cover(shape) and @size() <= budget
 
-  claim identical(@circle, old @circle) and @finest_level == old @finest_level
-  claim @is_sound() and @is_cover() and @size() <= budget
+  claim @finest_level == old @finest_level
+  claim @is_sound(shape) and @is_cover(shape) and @size() <= budget
   claim @undecided() < (old self).undecided()
 
   candidate = @open.pop(goes_first) else panic("a cell is open")
@@ -187,20 +191,20 @@ fn Draft.decide_next(edit self, budget: Budget) {
   if @size() + candidate.quarters.count(is_needed) <= budget {
     proof quarters_share_out(candidate)
     proof needed_quarters_add_up(candidate.quarters)  // This keeps the budget's proof quick.
-    @add(candidate.quarters[0])
-    @add(candidate.quarters[1])
-    @add(candidate.quarters[2])
-    @add(candidate.quarters[3])
+    @add(shape, candidate.quarters[0])
+    @add(shape, candidate.quarters[1])
+    @add(shape, candidate.quarters[2])
+    @add(shape, candidate.quarters[3])
   } else {
     @settled.push(CoveredCell { cell: candidate.cell, is_inside: false })
   }
 }
 
-fn Draft.add(edit self, judged: Judged) {
-  proved require @is_sound() and @accepts(judged)
+fn Draft.add(edit self, shape: any Shape, judged: Judged) {
+  proved require @is_sound(shape) and @accepts(shape, judged)
 
-  claim identical(@circle, old @circle) and @finest_level == old @finest_level
-  claim @is_sound() and @size() == (old self).size() + Int(is_needed(judged))
+  claim @finest_level == old @finest_level
+  claim @is_sound(shape) and @size() == (old self).size() + Int(is_needed(judged))
   claim @undecided() <= (old self).undecided() + id_count(judged.cell)
   claim every probe: Cell {
     @holders(probe)
@@ -212,14 +216,14 @@ fn Draft.add(edit self, judged: Judged) {
 
   if relation == :partial and cell.level() < @finest_level and cell.children() is some(children) {
     [a, b, c, d] = children
-    quarters = [judge(@circle, a), judge(@circle, b), judge(@circle, c), judge(@circle, d)]
+    quarters = [judge(shape, a), judge(shape, b), judge(shape, c), judge(shape, d)]
     @open.push(Candidate { cell, quarters, worth: worth_of_splitting(cell, quarters) }, goes_first)
   } else {
     @settled.push(CoveredCell { cell, is_inside: relation == :inside })
   }
 }
 
-// Estimates the cell's area outside the circle, for each cell that a split adds to the covering.
+// Estimates the cell's area outside the shape, for each cell that a split adds to the covering.
 // Counting only the quarters that are dropped at once would never split a cell that keeps all four.
 fn worth_of_splitting(cell: Cell, quarters: [Judged; 4]) -> F64 {
   added = quarters.count(is_needed) - 1
@@ -235,7 +239,7 @@ table share_outside(relation: Relation) -> F64 {
   :inside  => 0.0
 }
 
-// Ties go by number, so that a circle's covering doesn't depend on how the heap breaks them.
+// Ties go by number, so that a shape's covering doesn't depend on how the heap breaks them.
 fn goes_first(a: Candidate, b: Candidate) -> Bool {
   a.worth > b.worth or (a.worth == b.worth and a.cell.id < b.cell.id)
 }

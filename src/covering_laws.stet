@@ -1,57 +1,57 @@
 // What a covering means for the places in a table. All that these laws assume of the geometry is
-// `Circle.cells_agree`, at the one place that they speak of.
+// `cells_agree`, at the one place that they speak of.
 part of covering
 
-// A place in the circle has its cell in the covering, and one in a cell that's marked as inside is
-// in the circle.
-pub proof fn a_covering_agrees_with_its_circle(
-  circle: Circle,
+// A place in the shape has its cell in the covering, and one in a cell that's marked as inside is
+// in the shape.
+pub proof fn a_covering_agrees_with_its_shape(
+  shape: any Shape,
   budget: Budget,
   finest_level: Level,
   place: Position,
   level: Level,
 ) {
-  require circle.cells_agree(place)
+  require cells_agree(shape, place)
   require level >= finest_level
 
-  spec cells = Covering(circle, budget, finest_level).cells
+  spec cells = Covering.of(shape, budget, finest_level).cells
   spec stored = Cell.at(place, level)
 
-  claim if circle.contains(place) { cells.any(covered => covered.cell.contains(stored)) }
+  claim if shape.contains(place) { cells.any(covered => covered.cell.contains(stored)) }
   claim every covered in cells {
-    if covered.is_inside and covered.cell.contains(stored) { circle.contains(place) }
+    if covered.is_inside and covered.cell.contains(stored) { shape.contains(place) }
   }
 
-  holders_agree(circle, place)
+  holders_agree(shape, place)
   holders_are_shared(place, level)
-  prove if circle.contains(place) { is_reached(circle, Cell.at(place)) }
+  prove if shape.contains(place) { is_reached(shape, Cell.at(place)) }
 }
 
-// The scan in README.md finds each place in the circle just once, and no other place.
-pub proof fn a_scan_finds_just_the_circle(
-  circle: Circle,
+// The scan in README.md finds each place in the shape just once, and no other place.
+pub proof fn a_scan_finds_just_the_shape(
+  shape: any Shape,
   budget: Budget,
   finest_level: Level,
   place: Position,
   level: Level,
 ) {
-  require circle.cells_agree(place)
+  require cells_agree(shape, place)
   require level >= finest_level
 
-  spec covering = Covering(circle, budget, finest_level)
+  spec covering = Covering.of(shape, budget, finest_level)
   spec stored = Cell.at(place, level)
-  spec is_in_circle = circle.contains(place)
+  spec is_in_shape = shape.contains(place)
 
-  claim times_found(covering.ranges(), stored.id, is_in_circle) == Int(is_in_circle)
+  claim times_found(covering.ranges(), stored.id, is_in_shape) == Int(is_in_shape)
 
-  a_covering_agrees_with_its_circle(circle, budget, finest_level, place, level)
+  a_covering_agrees_with_its_shape(shape, budget, finest_level, place, level)
   prove covering.suits(stored)
-  prove if is_in_circle {
+  prove if is_in_shape {
     is_in_cells(covering.cells, stored, true) or is_in_cells(covering.cells, stored, false)
   }
 
-  prove if not is_in_circle { not is_in_cells(covering.cells, stored, true) }
-  one_range_has_a_number(covering.ranges(), stored, is_in_circle)
+  prove if not is_in_shape { not is_in_cells(covering.cells, stored, true) }
+  one_range_has_a_number(covering.ranges(), stored, is_in_shape)
 }
 
 // A scan takes all that's in a range that's marked as inside, and checks what's in any other.
@@ -67,12 +67,12 @@ proof fn one_range_has_a_number(ranges: [IdRange], stored: Cell, passes_check: B
   )
 }
 
-proof fn holders_agree(circle: Circle, place: Position) {
-  require circle.cells_agree(place)
+proof fn holders_agree(shape: any Shape, place: Position) {
+  require cells_agree(shape, place)
 
   claim every cell: Cell {
     if cell.contains(Cell.at(place)) {
-      circle.relation_to(cell) != if circle.contains(place) { :outside } else { :inside }
+      shape.relation_to(cell) != if shape.contains(place) { :outside } else { :inside }
     }
   } by {
     numbering.a_position_has_one_cell(place, cell)

@@ -20,38 +20,38 @@ spec fn id_count(cell: Cell) -> Int {
   cell.last_id() - cell.first_id() + 1
 }
 
-// Nothing is covered twice, and nothing that the circle reaches is left out.
-spec fn Draft.is_cover(self) -> Bool {
+// Nothing is covered twice, and nothing that the shape reaches is left out.
+spec fn Draft.is_cover(self, shape: any Shape) -> Bool {
   every finest: Cell {
-    @holders(finest) <= 1 and (if is_reached(@circle, finest) { @holders(finest) == 1 })
+    @holders(finest) <= 1 and (if is_reached(shape, finest) { @holders(finest) == 1 })
   }
 }
 
 // All that the draft records about its cells is true.
-spec fn Draft.is_sound(self) -> Bool {
+spec fn Draft.is_sound(self, shape: any Shape) -> Bool {
   (every covered in @settled {
     is_judged(
-      @circle,
+      shape,
       @finest_level,
       covered.cell,
       if covered.is_inside { :inside } else { :partial },
     )
-  }) and (every candidate in @open.items() { is_prepared(@circle, @finest_level, candidate) })
+  }) and (every candidate in @open.items() { is_prepared(shape, @finest_level, candidate) })
 }
 
-spec fn Draft.accepts(self, judged: Judged) -> Bool {
-  is_judged(@circle, @finest_level, judged.cell, judged.relation)
+spec fn Draft.accepts(self, shape: any Shape, judged: Judged) -> Bool {
+  is_judged(shape, @finest_level, judged.cell, judged.relation)
 }
 
-spec fn is_judged(circle: Circle, finest_level: Level, cell: Cell, relation: Relation) -> Bool {
-  cell.level() <= finest_level and circle.relation_to(cell) == relation
+spec fn is_judged(shape: any Shape, finest_level: Level, cell: Cell, relation: Relation) -> Bool {
+  cell.level() <= finest_level and shape.relation_to(cell) == relation
 }
 
-spec fn is_prepared(circle: Circle, finest_level: Level, candidate: Candidate) -> Bool {
-  is_judged(circle, finest_level, candidate.cell, :partial)
+spec fn is_prepared(shape: any Shape, finest_level: Level, candidate: Candidate) -> Bool {
+  is_judged(shape, finest_level, candidate.cell, :partial)
     and is_quartered(candidate)
     and every at in 0..4 {
-      is_judged(circle, finest_level, candidate.quarters[at].cell, candidate.quarters[at].relation)
+      is_judged(shape, finest_level, candidate.quarters[at].cell, candidate.quarters[at].relation)
     }
 }
 

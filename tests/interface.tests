@@ -1,6 +1,6 @@
 // Makes the calls that are otherwise only tested in src/, where a test would still pass if users
 // could no longer make them.
-import spherecells { Cell, Position, PositionError, Side }
+import spherecells { Cell, Circle, Covering, Position, PositionError, Side }
 
 test "a stored number gives its cell back" {
   cell = Cell.at(Position(48.8606, 2.3376), 12)
@@ -27,4 +27,10 @@ test "on the face at longitude 0, the top is north and the right is east" {
 test "a user can tell which of a position's numbers was refused" {
   expect Position(91.0, 0.0) fails PositionError.bad_latitude(_)
   expect Position(0.0, F64.infinity()) fails PositionError.bad_longitude(_)
+}
+
+test "a circle is covered alike by either call, and its label still builds" {
+  paris = Circle(Position(48.8566, 2.3522), 1500.0)
+  expect Covering(circle: paris, budget: 20, finest_level: 12).cells
+    == Covering.of(paris, budget: 20, finest_level: 12).cells
 }
