@@ -2,6 +2,7 @@
 
 pub module
 
+import ./src/bounding_box
 import ./src/cell
 import ./src/circle
 import ./src/covering
@@ -13,6 +14,8 @@ pub const earth_radius = position.earth_radius
 pub const max_level = square.max_level
 
 pub type BadRadius = circle.BadRadius
+pub type BoundingBox = bounding_box.BoundingBox
+pub type BoxError = bounding_box.BoxError
 pub type Budget = covering.Budget
 pub type Cell = cell.Cell
 pub type Circle = circle.Circle

@@ -50,7 +50,7 @@ fn usual_form(latitude: F64, longitude: F64) -> Position {
 }
 
 // None of these steps rounds.
-fn within_half_a_turn(degrees: F64) -> F64 {
+internal fn within_half_a_turn(degrees: F64) -> F64 {
   if -180.0 < degrees <= 180.0 { return degrees }
   rest = degrees % 360.0
   if rest > 180.0 { rest - 360.0 } else if rest <= -180.0 { rest + 360.0 } else { rest }
