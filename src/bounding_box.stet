@@ -1,5 +1,12 @@
 // Boxes between two parallels and two meridians, such as what a map shows.
-import ./position { Position, PositionError, within_half_a_turn }
+import vectors { Vec3 }
+
+import ./arc { Arc }
+import ./cell { Cell }
+import ./outline { Outline }
+import ./point { Point }
+import ./position { Position, PositionError, degrees_of, direction_of, within_half_a_turn }
+import ./shape { Relation, Shape, margin }
 
 // The sides are in degrees, and the box runs eastward from `west`. Its longitudes are wrapped as a
 // position's are, except that a box with every longitude runs from -180 to 180.
@@ -74,4 +81,63 @@ fn BoundingBox.has_longitude(self, longitude: F64) -> Bool {
   } else {
     longitude >= @west or longitude <= @east
   }
+}
+
+// `inside` and `outside` can be relied on for every position in the cell. A cell that's within a
+// micrometer of a side may be `partial` without crossing it.
+pub fn BoundingBox.relation_to(self, cell: Cell) -> Relation {
+  outline = Outline(cell)
+  (latitude, longitude) = degrees_of(outline.center)
+
+  // A parallel can only reach the cell if it's this near to the center. An arc of less than half a
+  // turn is under twice as long as its chord.
+  reach = (2.0 * (outline.radius + margin)).to_degrees()
+
+  // There's nothing beyond a side at a pole, or beside a box that has every longitude.
+  is_on_border = (@south > -90.0
+      and (@south - latitude).abs() <= reach
+      and @parallel_meets(@south, outline))
+    or (@north < 90.0 and (@north - latitude).abs() <= reach and @parallel_meets(@north, outline))
+    or (@west > -180.0 and (@meridian_meets(@west, outline) or @meridian_meets(@east, outline)))
+
+  if is_on_border { :partial } else if @has(latitude, longitude) { :inside } else { :outside }
+}
+
+// The side is taken in two halves, since it may run from pole to pole.
+fn BoundingBox.meridian_meets(self, longitude: F64, outline: Outline) -> Bool {
+  middle = Point.toward(direction_of((@south + @north) / 2.0, longitude))
+  [@south, @north].any(
+    end => outline.meets(Arc(middle, Point.toward(direction_of(end, longitude))))
+  )
+}
+
+// Tries each place where the side could be nearest to the cell: at its own ends, due north or south
+// of a corner, and where it's nearest to an edge.
+fn BoundingBox.parallel_meets(self, latitude: F64, outline: Outline) -> Bool {
+  [@west, @east].any(longitude => outline.reaches(direction_of(latitude, longitude)))
+    or outline.edges.any(edge => {
+      (one, other) = nearest_longitudes(latitude, edge.normal)
+      [degrees_of(edge.start).1, one, other].any(
+        longitude => @has_longitude(longitude)
+          and outline.reaches(direction_of(latitude, longitude))
+      )
+    })
+}
+
+// Returns where a parallel crosses a great circle, or twice where it comes nearest.
+fn nearest_longitudes(latitude: F64, normal: Vec3<F64>) -> (F64, F64) {
+  angle = latitude.to_radians()
+  height = normal.z * angle.sin()
+  swing = normal.x.hypot(normal.y) * angle.cos()
+
+  // The parallel is off the circle's plane by `height + swing * cos(turn)`, where `turn` is
+  // measured from the normal's longitude.
+  turn = max((swing - height) * (swing + height), 0.0).sqrt().atan2(-height).to_degrees()
+  middle = degrees_of(normal).1
+  (within_half_a_turn(middle - turn), within_half_a_turn(middle + turn))
+}
+
+pub BoundingBox is Shape {
+  fn contains(self, position: Position) -> Bool { @contains(position) }
+  fn relation_to(self, cell: Cell) -> Relation { @relation_to(cell) }
 }

@@ -3,7 +3,7 @@
 import random
 
 import ../tests/plain { half_way_around }
-import ./samples { Descent, Spot, position_of }
+import ./samples { Descent, Spot, jittered }
 import ./square { Level }
 
 // Puts the rim through `place`, and then the least that it can be short of there or past it.
@@ -12,18 +12,6 @@ fn expect_agreement(center: Position, place: Position) {
   for radius in [reach, reach.nextafter(0.0), reach.nextafter(1e9)] {
     expect cells_agree(Circle(center, radius), place)
   }
-}
-
-// Returns a place and the floats around it, some of which are in other cells if it's on an edge.
-fn jittered(place: Position) -> List<Position> {
-  Position { latitude, longitude } = place
-  [
-    place,
-    position_of(latitude.nextafter(90.0), longitude),
-    position_of(latitude.nextafter(-90.0), longitude),
-    position_of(latitude, longitude.nextafter(360.0)),
-    position_of(latitude, longitude.nextafter(-360.0)),
-  ]
 }
 
 test "cells agree with a rim that passes through a corner" (center: Spot, descent: Descent) {

@@ -66,17 +66,24 @@ pub fn Position.distance_to(self, other: Position) -> F64 {
 
 // The unit vector from the globe's center. x points to (0, 0), y to (0, 90) and z to the North
 // Pole.
-internal fn Position.direction(self) -> Vec3<F64> {
-  latitude = @latitude.to_radians()
-  longitude = @longitude.to_radians()
-  from_axis = latitude.cos()
-  vec3(from_axis * longitude.cos(), from_axis * longitude.sin(), latitude.sin())
+internal fn Position.direction(self) -> Vec3<F64> { direction_of(@latitude, @longitude) }
+
+internal fn direction_of(latitude: F64, longitude: F64) -> Vec3<F64> {
+  (up, around) = (latitude.to_radians(), longitude.to_radians())
+  from_axis = up.cos()
+  vec3(from_axis * around.cos(), from_axis * around.sin(), up.sin())
 }
 
 // The vector's length doesn't matter.
 internal fn Position.toward(direction: Vec3<F64>) -> Position {
+  (latitude, longitude) = degrees_of(direction)
+  usual_form(latitude, longitude)
+}
+
+// Returns a latitude and a longitude, which needn't be in a position's usual form.
+internal fn degrees_of(direction: Vec3<F64>) -> (F64, F64) {
   latitude = direction.z.atan2(direction.x.hypot(direction.y))
-  usual_form(latitude.to_degrees(), direction.y.atan2(direction.x).to_degrees())
+  (latitude.to_degrees(), direction.y.atan2(direction.x).to_degrees())
 }
 
 // So nothing that's worked out from a position, such as its cell, can tell equal ones apart.

@@ -42,3 +42,15 @@ pub fn Spot.position(self) -> Position {
 pub fn position_of(latitude: F64, longitude: F64) -> Position {
   Position(latitude, longitude) catch e { panic("{e}") }
 }
+
+// Returns a place and the floats around it, some of which are in other cells if it's on an edge.
+pub fn jittered(place: Position) -> List<Position> {
+  Position { latitude, longitude } = place
+  [
+    place,
+    position_of(latitude.nextafter(90.0), longitude),
+    position_of(latitude.nextafter(-90.0), longitude),
+    position_of(latitude, longitude.nextafter(360.0)),
+    position_of(latitude, longitude.nextafter(-360.0)),
+  ]
+}
