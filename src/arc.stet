@@ -1,7 +1,7 @@
 // Arcs of great circles, which are the edges of cells and polygons, and two of a box's sides.
 import vectors { Vec3 }
 
-import ./point { Point, side }
+import ./point { Point, side, side_of_nudged_path, side_when_nudged }
 import ./shape { margin }
 
 // The shorter way between two points. Crossings are decided exactly, by the points. Distances go by
@@ -25,6 +25,15 @@ pub fn Arc.crosses(self, other: Arc) -> Bool {
     and side(@from, @to, other.from) == -turn
     and side(other.from, other.to, @from) == turn
     and side(other.from, other.to, @to) == -turn
+}
+
+// Says whether the arc lies across the way from one place to another. The places are nudged, so
+// neither is on the arc, and the way between them misses its ends.
+pub fn Arc.separates(self, one: Point, other: Point) -> Bool {
+  turn = side_when_nudged(@from, @to, other)
+  side_when_nudged(@from, @to, one) == -turn
+    and side_of_nudged_path(one, other, @from) == turn
+    and side_of_nudged_path(one, other, @to) == -turn
 }
 
 // Says whether a unit vector is within the margin of the arc.

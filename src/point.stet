@@ -72,6 +72,32 @@ pub fn side(a: Point, b: Point, c: Point) -> Sign {
   sign_of(if high != 0 { high } else { low_half(low) })
 }
 
+// Says which side `place` is on once it's nudged, which is never neither unless `a` and `b` are the
+// same or opposite. The nudge is the same for every place: an infinitely small step along x, a far
+// smaller one along y, and a smaller one still along z. So a place on a border leaves it the same
+// way for each polygon that asks.
+pub fn side_when_nudged(a: Point, b: Point, place: Point) -> Sign {
+  exact = side(a, b, place)
+  if exact != 0 { return exact }
+
+  Cross { x, y, z } = cross(a, b)
+  sign_of_nudge(x, y, z)
+}
+
+// Says which side `corner` is on, of the way between two places that are both nudged.
+pub fn side_of_nudged_path(from: Point, to: Point, corner: Point) -> Sign {
+  exact = side(from, to, corner)
+  if exact != 0 { return exact }
+
+  (one, other) = (cross(to, corner), cross(corner, from))
+  sign_of_nudge(one.x + other.x, one.y + other.y, one.z + other.z)
+}
+
+// Takes how fast a determinant changes with a step along each axis.
+fn sign_of_nudge(x: i128, y: i128, z: i128) -> Sign {
+  sign_of(if x != 0 { x } else if y != 0 { y } else { z })
+}
+
 fn high_half(number: i128) -> i128 { number >> 53 }
 
 fn low_half(number: i128) -> i128 { number & ((1 << 53) - 1) }

@@ -1,0 +1,35 @@
+// Polygons on the globe, with holes and islands.
+//
+// A place is judged by how many edges lie between it and an anchor, which is a place whose answer
+// is known. That count is exact, so it doesn't matter which anchor is used.
+import ./arc { Arc }
+import ./point { Point }
+import ./polygon_error { PolygonError }
+import ./position { Position }
+import ./ring { Ring }
+
+// The places that an odd number of rings enclose.
+pub type Polygon { border: List<Arc>, anchor: Anchor }
+
+data Anchor { point: Point, is_inside: Bool }
+
+// An edge is the shorter arc of a great circle, and a ring's last corner joins its first. A ring
+// encloses the smaller of its two sides, whichever way it runs.
+pub fn Polygon.new(rings: [List<Position>]) -> Polygon fails PolygonError {
+  if rings.is_empty() { fail :no_rings }
+
+  var checked = List<Ring>()
+  for number, positions in rings { checked.push(Ring(number, positions)) }
+
+  border = checked.flat_map(ring => ring.arcs)
+  point = border[0].from
+  anchor = Anchor { point, is_inside: checked.count(ring => ring.encloses(point)) % 2 == 1 }
+  Polygon { border, anchor }
+}
+
+// A place right on the border may be in or out. Where polygons share that border, corner for
+// corner, it's in just one of them.
+pub fn Polygon.contains(self, position: Position) -> Bool {
+  place = Point.toward(position.direction())
+  @anchor.is_inside != (@border.count(arc => arc.separates(@anchor.point, place)) % 2 == 1)
+}

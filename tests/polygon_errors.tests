@@ -1,0 +1,55 @@
+// Checks which polygons are refused, and what the failure says.
+import spherecells { Corner, Polygon, PolygonError, Position }
+
+import ./zones { ring }
+
+fn refusal(rings: [List<Position>]) -> Text {
+  _ = Polygon(rings) catch e { return "{e}" }
+  "accepted"
+}
+
+fn far_off() -> List<Position> { ring([(-50, 10), (-50, 11), (-51, 10)]) }
+
+expect Polygon([]) fails PolygonError.no_rings
+expect refusal([]) == "a polygon needs a ring"
+
+test "a ring needs three corners, not counting repeats" {
+  few = each(
+    ring([]),
+    ring([(0, 0)]),
+    ring([(0, 0), (1, 1), (0, 0)]),
+    ring([(90, 0), (90, 9), (1, 1)]),
+  )
+  expect Polygon([few]) fails :too_few_corners(0)
+  expect refusal([far_off(), few]) == "ring 1 has fewer than three corners"
+  expect Polygon([ring([(0, 0), (0, 0), (1, 1), (1, 1), (1, 0), (0, 0), (0, 360)])]) succeeds
+}
+
+test "a ring can't come back to a corner, which is numbered as it was given" {
+  eight = ring([(0, 0), (0, 0), (1, 1), (2, 0), (2, 2), (1, 1), (0, 2)])
+  expect Polygon([far_off(), eight]) fails :comes_back(Corner { ring: 1, index: 2, .. }, _)
+  expect refusal([far_off(), eight]) == "ring 1 comes back to corner 2 (1, 1) at corner 5"
+}
+
+test "an edge can't join opposite points" {
+  expect refusal([ring([(0, 0), (0, 180), (45, 90)])])
+    == "ring 0's edge from corner 0 (0, 0) to corner 1 (0, 180) joins opposite points of the globe"
+  expect Polygon([ring([(90, 0), (0, 0), (-90, 0)])]) fails :opposite_points(_)
+
+  // A meter is 9e-6 degrees.
+  (start, top) = (Position(0.0, 0.0), Position(45.0, 90.0))
+  expect Polygon([[start, Position(0.0, 180.0 - 8.9e-6), top]]) fails :opposite_points(_)
+  expect Polygon([[start, Position(0.0, 180.0 - 9.1e-6), top]]) succeeds
+}
+
+test "a ring can't enclose half the globe, to within a millionth" {
+  half = ring([(0, 0), (0, 120), (0, -120)])
+  expect Polygon([half]) fails :half_the_globe(0)
+  expect refusal([far_off(), half]).starts_with("ring 1 encloses half the globe")
+
+  // Lifting one of four corners takes off twice its angle, and a millionth is 360e-6 degrees.
+  rest = ring([(0, 90), (0, 180), (0, -90)])
+  sign = each(1.0, -1.0)
+  expect Polygon([[Position(sign * 179e-6, 0.0)].list() + rest]) fails :half_the_globe(0)
+  expect Polygon([[Position(sign * 181e-6, 0.0)].list() + rest]) succeeds
+}

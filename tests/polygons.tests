@@ -1,0 +1,52 @@
+// Checks which places a polygon contains.
+import spherecells { BoundingBox, Polygon, Position }
+
+import ./zones { manhattan, octants, rewritten, ring }
+
+test "a long edge bends away from a parallel" {
+  box = BoundingBox(40.0, -60.0, 60.0, 60.0)
+  polygon = Polygon([ring([(40, -60), (40, 60), (60, 60), (60, -60)])])
+  expect box.contains(Position(45.0, 0.0)) and not box.contains(Position(65.0, 0.0))
+  expect polygon.contains(Position(65.0, 0.0)) and not polygon.contains(Position(45.0, 0.0))
+}
+
+test "a ring can go around a pole" {
+  polygon = Polygon([ring([(-70, 0), (-70, 90), (-70, 180), (-70, -90)])])
+  expect polygon.contains(Position(-90.0, 0.0)) and polygon.contains(Position(-76.0, 45.0))
+  expect not polygon.contains(Position(-75.0, 45.0)) and not polygon.contains(Position(90.0, 0.0))
+}
+
+test "an edge can go through a pole" {
+  polygon = Polygon([ring([(80, 0), (80, 180), (70, 90)])])
+  expect polygon.contains(Position(89.999, 90.0)) and not polygon.contains(Position(89.999, -90.0))
+}
+
+test "a zone has its island, and not its park, however it's written" {
+  zone = Polygon(each(manhattan(), rewritten(manhattan())))
+  expect zone.contains(Position(40.758, -73.9855)) and zone.contains(Position(40.689, -74.019))
+  expect not zone.contains(Position(40.781, -73.966))
+  expect not zone.contains(Position(40.744, -74.032))
+}
+
+test "two rings may meet at a corner that both list" {
+  polygon = Polygon([ring([(0, 0), (0, 4), (4, 4), (4, 0)]), ring([(0, 0), (1, 2), (2, 1)])])
+  expect polygon.contains(Position(3.0, 3.0)) and not polygon.contains(Position(1.0, 1.0))
+}
+
+test "a ring encloses its smaller side, even if that's nearly half the globe" {
+  latitude = each(0.0001, -0.0001)
+  corners = [0.0, 120.0, -120.0].map(longitude => Position(latitude, longitude))
+  polygon = Polygon([each(corners, corners.reversed())])
+  expect polygon.contains(Position(90.0, 0.0)) == (latitude > 0.0)
+  expect polygon.contains(Position(-90.0, 0.0)) == (latitude < 0.0)
+}
+
+test "every place at whole degrees is in just one of eight triangles" {
+  triangles = octants()
+  for latitude in -90..=90 {
+    for longitude in -179..=180 {
+      place = Position(F64(latitude), F64(longitude))
+      expect triangles.count(triangle => triangle.contains(place)) == 1
+    }
+  }
+}
