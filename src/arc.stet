@@ -1,7 +1,9 @@
 // Arcs of great circles, which are the edges of cells and polygons, and two of a box's sides.
 import vectors { Vec3 }
 
+import ./cell { Cell }
 import ./point { Point, side, side_of_nudged_path, side_when_nudged }
+import ./projection
 import ./shape { margin }
 
 // The shorter way between two points. Crossings are decided exactly, by the points. Distances go by
@@ -16,6 +18,11 @@ pub type Arc {
 
 pub fn Arc.new(from: Point, to: Point) -> Arc {
   Arc { from, to, start: from.direction(), end: to.direction(), normal: point.normal(from, to) }
+}
+
+// The finest cell that's half way along.
+pub fn Arc.middle_cell(self) -> Cell {
+  Cell.of_square(projection.finest_square((@start + @end).normalize_or_zero()))
 }
 
 // Says whether two arcs pass through each other, between the ends of both.

@@ -3,13 +3,15 @@
 // A place is judged by how many edges lie between it and an anchor, which is a place whose answer
 // is known. That count is exact, so it doesn't matter which anchor is used.
 import ./arc { Arc }
+import ./arc_tree { ArcTree }
+import ./block { Block }
 import ./point { Point }
 import ./polygon_error { PolygonError }
 import ./position { Position }
 import ./ring { Ring }
 
 // The places that an odd number of rings enclose.
-pub type Polygon { border: List<Arc>, anchor: Anchor }
+pub type Polygon { border: ArcTree, anchor: Anchor }
 
 data Anchor { point: Point, is_inside: Bool }
 
@@ -21,8 +23,9 @@ pub fn Polygon.new(rings: [List<Position>]) -> Polygon fails PolygonError {
   var checked = List<Ring>()
   for number, positions in rings { checked.push(Ring(number, positions)) }
 
-  border = checked.flat_map(ring => ring.arcs)
-  point = border[0].from
+  arcs = checked.flat_map(ring => ring.arcs)
+  border = ArcTree(arcs)
+  point = arcs[0].from
   anchor = Anchor { point, is_inside: checked.count(ring => ring.encloses(point)) % 2 == 1 }
   Polygon { border, anchor }
 }
@@ -30,6 +33,16 @@ pub fn Polygon.new(rings: [List<Position>]) -> Polygon fails PolygonError {
 // A place right on the border may be in or out. Where polygons share that border, corner for
 // corner, it's in just one of them.
 pub fn Polygon.contains(self, position: Position) -> Bool {
-  place = Point.toward(position.direction())
-  @anchor.is_inside != (@border.count(arc => arc.separates(@anchor.point, place)) % 2 == 1)
+  @anchor.tells_inside(@border, Point.toward(position.direction()))
+}
+
+fn Anchor.tells_inside(self, border: ArcTree, place: Point) -> Bool {
+  path = Arc(@point, place)
+  var is_inside = @is_inside
+  _ = border.search(Block.around([path], path), (_, arc) => {
+    if arc.separates(@point, place) { is_inside = not is_inside }
+    false
+  })
+
+  is_inside
 }
