@@ -6,7 +6,7 @@ import ./arc { Arc }
 import ./arc_tree { ArcTree }
 import ./block { Block }
 import ./point { Point }
-import ./polygon_error { PolygonError }
+import ./polygon_error { Edge, PolygonError }
 import ./position { Position }
 import ./ring { Ring }
 
@@ -25,9 +25,25 @@ pub fn Polygon.new(rings: [List<Position>]) -> Polygon fails PolygonError {
 
   arcs = checked.flat_map(ring => ring.arcs)
   border = ArcTree(arcs)
+  check_apart(arcs, checked.flat_map(ring => ring.edges), border)
+
   point = arcs[0].from
   anchor = Anchor { point, is_inside: checked.count(ring => ring.encloses(point)) % 2 == 1 }
   Polygon { border, anchor }
+}
+
+// Edges that only touch are refused too, since rounding could have made them cross. Then a ring's
+// sides, or two polygons' shares of an area, wouldn't be what they seem.
+fn check_apart(arcs: [Arc], edges: [Edge], border: ArcTree) fails PolygonError {
+  for number, arc in arcs {
+    clash = border.search(
+      Block.around([arc], arc),
+      (later, other) => later > number and (arc.touches(other) or arc.crosses(other)),
+    )
+    later = clash else continue
+    if arc.touches(arcs[later]) { fail :edges_touch(edges[number], edges[later]) }
+    fail :edges_cross(edges[number], edges[later])
+  }
 }
 
 // A place right on the border may be in or out. Where polygons share that border, corner for

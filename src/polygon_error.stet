@@ -19,6 +19,8 @@ pub type PolygonError =
   | too_few_corners(ring: Int)
   | comes_back(first: Corner, again: Corner)
   | opposite_points(Edge)
+  | edges_cross(Edge, Edge)
+  | edges_touch(Edge, Edge)
   | half_the_globe(ring: Int)
 
 pub PolygonError is Shown {
@@ -28,6 +30,8 @@ pub PolygonError is Shown {
       :too_few_corners(ring) => "ring {ring} has fewer than three corners"
       :comes_back(first, again) => "ring {first.ring} comes back to {first} at corner {again.index}"
       :opposite_points(edge) => "{edge} joins opposite points of the globe"
+      :edges_cross(one, other) => "{one} crosses {other}"
+      :edges_touch(one, other) => "{one} touches {other}"
       :half_the_globe(ring) => "ring {ring} encloses half the globe, so neither side is the smaller"
     }
   }

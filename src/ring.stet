@@ -12,28 +12,29 @@ const nearest_to_opposite = 1.0
 // As a share of half the globe.
 const nearest_to_half = 1e-6
 
-// Each arc starts where the one before it ends.
-pub type Ring { number: Int, pub readonly arcs: List<Arc> }
+// Each arc starts where the one before it ends, and is the edge that has the same index.
+pub type Ring { number: Int, pub readonly arcs: List<Arc>, pub readonly edges: List<Edge> }
 
 pub fn Ring.new(number: Int, positions: [Position]) -> Ring fails PolygonError {
   corners = distinct_corners(number, positions)
   if corners.size < 3 { fail :too_few_corners(number) }
 
-  var arcs = List<Arc>(), seen = Map<Point, Corner>()
+  var arcs = List<Arc>(), edges = List<Edge>(), seen = Map<Point, Corner>()
   for at, (from, corner) in corners {
     if seen.get(from) is some(first) { fail :comes_back(first, corner) }
     seen[from] = corner
 
     (to, next) = corners[(at + 1) % corners.size]
-    arc = Arc(from, to)
+    (arc, edge) = (Arc(from, to), Edge { from: corner, to: next })
     if (arc.start + arc.end).length() * earth_radius < nearest_to_opposite {
-      fail :opposite_points(Edge { from: corner, to: next })
+      fail :opposite_points(edge)
     }
 
     arcs.push(arc)
+    edges.push(edge)
   }
 
-  Ring { number, arcs }
+  Ring { number, arcs, edges }
 }
 
 // Leaves out a corner that's repeated at once, and a last one that repeats the first.

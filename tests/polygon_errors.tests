@@ -53,3 +53,29 @@ test "a ring can't enclose half the globe, to within a millionth" {
   expect Polygon([[Position(sign * 179e-6, 0.0)].list() + rest]) fails :half_the_globe(0)
   expect Polygon([[Position(sign * 181e-6, 0.0)].list() + rest]) succeeds
 }
+
+test "edges can't cross, in one ring or two" {
+  expect refusal([ring([(0, 0), (1, 1), (1, 0), (0, 1)])])
+    == "ring 0's edge from corner 0 (0, 0) to corner 1 (1, 1) crosses "
+      + "ring 0's edge from corner 2 (1, 0) to corner 3 (0, 1)"
+
+  squares = [ring([(0, 0), (0, 2), (2, 2), (2, 0)]), ring([(1, 1), (1, 3), (3, 3), (3, 1)])]
+  expect Polygon(squares) fails :edges_cross(_, _)
+  expect refusal(squares)
+    == "ring 0's edge from corner 1 (0, 2) to corner 2 (2, 2) crosses "
+      + "ring 1's edge from corner 0 (1, 1) to corner 1 (1, 3)"
+}
+
+test "nor can they touch, except at a corner that both list" {
+  square = ring([(0, 0), (0, 4), (4, 4), (4, 0)])
+  expect Polygon([square, square]) fails :edges_touch(_, _)
+  expect Polygon([square, ring([(0, 0), (0, 4), (-2, 2)])]) fails :edges_touch(_, _)
+  expect Polygon([ring([(0, 10), (1, 10), (2, 10)])]) fails :edges_touch(_, _)
+  expect refusal([square, ring([(0, 2), (1, 1), (1, 3)])])
+    .starts_with("ring 0's edge from corner 0 (0, 0) to corner 1 (0, 4) touches ring 1's edge")
+
+  // This corner is just over a micrometer from the equator.
+  near = [Position(each(9.1e-12, -9.1e-12), 2.0)].list()
+  side = if near[0].latitude > 0.0 { 1 } else { -1 }
+  expect Polygon([square, near + ring([(side, 1), (side, 3)])]) succeeds
+}

@@ -1,0 +1,101 @@
+// Checks polygons of every size, anywhere on the globe, against drawings on a flat sheet.
+import random
+import spherecells { Edge, Polygon, Position }
+
+import ../src/samples { jittered }
+import ./drawings { Dot, Sheet, do_cross, do_touch, scribble, tidy_scribble }
+import ./plain
+
+fn line_of(drawing: [List<Dot>], edge: Edge) -> (Dot, Dot) {
+  (drawing[edge.from.ring][edge.from.index], drawing[edge.to.ring][edge.to.index])
+}
+
+test "a drawing is refused just if its lines meet, and the failure names two that do" (
+  sheet: Sheet,
+  seed: u64,
+) {
+  var rng = random.new(seed)
+  for _ in 0..20 {
+    drawing = scribble(edit rng)
+    _ = Polygon(sheet.rings(drawing)) catch e {
+      match e {
+        :edges_cross(a, b) => expect a != b and do_cross(line_of(drawing, a), line_of(drawing, b))
+        :edges_touch(a, b) => expect a != b and do_touch(line_of(drawing, a), line_of(drawing, b))
+        else => panic("{e}")
+      }
+
+      continue
+    }
+
+    expect drawings.is_tidy(drawing)
+  }
+}
+
+test "a polygon contains what its drawing does, and nothing on the far side" (
+  sheet: Sheet,
+  seed: u64,
+) {
+  var rng = random.new(seed)
+  drawing = tidy_scribble(edit rng)
+  polygon = Polygon(sheet.rings(drawing))
+  for column in -4..4 {
+    for row in -4..4 {
+      // No line of the grid passes through these.
+      (x, y) = (F64(column) + 0.31, F64(row) + 0.573)
+      expect polygon.contains(sheet.place(x, y)) == drawings.encloses(drawing, x, y)
+      expect not polygon.contains(plain.antipode(sheet.place(x, y)))
+    }
+  }
+}
+
+// These are the corners of a drawing, and many places on its lines.
+fn half_steps(sheet: Sheet, reach: Int) -> List<Position> {
+  var places = List<Position>()
+  for x in -reach..=reach {
+    for y in -reach..=reach { places.push(sheet.place(F64(x) / 2.0, F64(y) / 2.0)) }
+  }
+
+  places
+}
+
+test "how a polygon is written changes no answer, even on its border" (sheet: Sheet, seed: u64) {
+  var rng = random.new(seed)
+  rings = sheet.rings(tidy_scribble(edit rng))
+  var shuffled = rings.map(corners => {
+    start = rng.below(corners.size)
+    turned = corners[start..] + corners[..start]
+    if rng.below(2) == 0 { turned } else { turned.reversed() }
+  })
+
+  rng.shuffle(edit shuffled)
+  (one, other) = (Polygon(rings), Polygon(shuffled))
+  for place in half_steps(sheet, 6) { expect one.contains(place) == other.contains(place) }
+}
+
+test "a place is in just one of the polygons that divide an area" (sheet: Sheet, seed: u64) {
+  var rng = random.new(seed), tiles = List<Polygon>()
+  for x in -2..2 {
+    for y in -2..2 {
+      [a, b, c, d] = [(x, y), (x + 1, y), (x + 1, y + 1), (x, y + 1)]
+      pieces: List<List<Dot>> = match rng.below(3) {
+        0 => [[a, b, c, d]]
+        1 => [[a, b, c], [a, d, c]]
+        else => [[b, a, d], [b, c, d]]
+      }
+
+      for piece in pieces { tiles.push(Polygon(sheet.rings([piece]))) }
+    }
+  }
+
+  for place in half_steps(sheet, 3).flat_map(jittered) {
+    expect tiles.count(tile => tile.contains(place)) == 1
+  }
+}
+
+test "so it is if one fills the hole in another" (sheet: Sheet, seed: u64) {
+  var rng = random.new(seed)
+  holes = sheet.rings(tidy_scribble(edit rng))
+  frame = sheet.rings([[(-4, -4), (4, -4), (4, 4), (-4, 4)]])
+  (outer, inner) = (Polygon(frame + holes), Polygon(holes))
+  for place in half_steps(sheet, 7) { expect outer.contains(place) != inner.contains(place) }
+}
