@@ -5,10 +5,13 @@
 import ./arc { Arc }
 import ./arc_tree { ArcTree }
 import ./block { Block }
+import ./cell { Cell }
+import ./outline { Outline }
 import ./point { Point }
 import ./polygon_error { Edge, PolygonError }
 import ./position { Position }
 import ./ring { Ring }
+import ./shape { Relation, Shape }
 
 // The places that an odd number of rings enclose.
 pub type Polygon { border: ArcTree, anchor: Anchor }
@@ -50,6 +53,21 @@ fn check_apart(arcs: [Arc], edges: [Edge], border: ArcTree) fails PolygonError {
 // corner, it's in just one of them.
 pub fn Polygon.contains(self, position: Position) -> Bool {
   @anchor.tells_inside(@border, Point.toward(position.direction()))
+}
+
+// `inside` and `outside` can be relied on for every position in the cell. A cell that's within a
+// micrometer of an edge may be `partial` without crossing it.
+pub fn Polygon.relation_to(self, cell: Cell) -> Relation {
+  outline = Outline(cell)
+  block = Block.around_ball(outline.center, outline.radius)
+  if @border.search(block, (_, arc) => outline.meets(arc)) is not none { return :partial }
+
+  if @anchor.tells_inside(@border, Point.toward(outline.center)) { :inside } else { :outside }
+}
+
+pub Polygon is Shape {
+  fn contains(self, position: Position) -> Bool { @contains(position) }
+  fn relation_to(self, cell: Cell) -> Relation { @relation_to(cell) }
 }
 
 fn Anchor.tells_inside(self, border: ArcTree, place: Point) -> Bool {
