@@ -4,6 +4,7 @@
 
 must only panic explicitly
 
+import hint
 import vectors { Vec3, vec3 }
 
 // Half the width of the cube. One step is at most 1.4 nanometers on the ground.
@@ -64,6 +65,8 @@ pub spec fn determinant(a: Point, b: Point, c: Point) -> Int {
 // Says which side `c` is on, of the great circle from `a` through `b`.
 pub fn side(a: Point, b: Point, c: Point) -> Sign {
   claim (result > 0) == (determinant(a, b, c) > 0) and (result < 0) == (determinant(a, b, c) < 0)
+
+  hint.no_inline()  // Inlined, it adds minutes to the build of any program that has a polygon.
 
   // The determinant can take 160 bits, so it's added up in two halves.
   Cross { x, y, z } = cross(a, b)
