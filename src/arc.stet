@@ -20,9 +20,9 @@ pub fn Arc.new(from: Point, to: Point) -> Arc {
   Arc { from, to, start: from.direction(), end: to.direction(), normal: point.normal(from, to) }
 }
 
-// The finest cell that's half way along.
-pub fn Arc.middle_cell(self) -> Cell {
-  Cell.of_square(projection.finest_square((@start + @end).normalize_or_zero()))
+// Returns the finest cell that's about this share of the way along.
+pub fn Arc.cell_along(self, share: F64) -> Cell {
+  Cell.of_square(projection.finest_square(@start.mix(@end, share).normalize_or_zero()))
 }
 
 // Says whether two arcs pass through each other, between the ends of both.

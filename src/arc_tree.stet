@@ -18,7 +18,7 @@ data Entry { number: Int, arc: Arc }
 
 pub fn ArcTree.new(arcs: [Arc]) -> ArcTree {
   // Cells with close numbers are close on the ground.
-  var order = List.filled_by(arcs.size, number => (arcs[number].middle_cell().id, number))
+  var order = List.filled_by(arcs.size, number => (arcs[number].cell_along(0.5).id, number))
   order.sort_by_int(pair => pair.0)
 
   var tree = ArcTree { nodes: [] }

@@ -10,13 +10,21 @@ import ./outline { Outline }
 import ./point { Point }
 import ./polygon_error { Edge, PolygonError }
 import ./position { Position }
+import ./projection
 import ./ring { Ring }
 import ./shape { Relation, Shape }
 
 // The places that an odd number of rings enclose.
-pub type Polygon { border: ArcTree, anchor: Anchor }
+pub type Polygon { border: ArcTree, anchors: Anchors }
 
-data Anchor { point: Point, is_inside: Bool }
+// They're spread along the border, in the order of their cells' numbers. So one of them is near
+// any place that has many edges around it.
+type Anchors = List<Anchor> where not it.is_empty()
+
+data Anchor { cell: Cell, point: Point, is_inside: Bool }
+
+// With 8, a polygon of many squares would have every anchor on the same side of its square.
+const arcs_per_anchor = 7
 
 // An edge is the shorter arc of a great circle, and a ring's last corner joins its first. A ring
 // encloses the smaller of its two sides, whichever way it runs.
@@ -30,9 +38,27 @@ pub fn Polygon.new(rings: [List<Position>]) -> Polygon fails PolygonError {
   border = ArcTree(arcs)
   check_apart(arcs, checked.flat_map(ring => ring.edges), border)
 
-  point = arcs[0].from
-  anchor = Anchor { point, is_inside: checked.count(ring => ring.encloses(point)) % 2 == 1 }
-  Polygon { border, anchor }
+  var anchors = List<Anchor>()
+  for cell in anchor_cells(arcs) {
+    point = Point.toward(projection.center(cell.square()))
+    is_inside = match anchors.last() {
+      some(previous) => previous.tells_inside(border, point)
+      none => checked.count(ring => ring.encloses(point)) % 2 == 1
+    }
+
+    anchors.push(Anchor { cell, point, is_inside })
+  }
+
+  Polygon { border, anchors }
+}
+
+// Stepping by the golden ratio scatters them along long edges that run side by side. If each were
+// at its edge's middle, they'd be in one row, and far from most of the places between those edges.
+fn anchor_cells(arcs: [Arc]) -> List<Cell> {
+  count = arcs.size.ceil_div(arcs_per_anchor)
+  List
+    .filled_by(count, at => arcs[at * arcs_per_anchor].cell_along(F64(at) * 0.618_034 % 1.0))
+    .sorted()
 }
 
 // Edges that only touch are refused too, since rounding could have made them cross. Then a ring's
@@ -52,7 +78,7 @@ fn check_apart(arcs: [Arc], edges: [Edge], border: ArcTree) fails PolygonError {
 // A place right on the border may be in or out. Where polygons share that border, corner for
 // corner, it's in just one of them.
 pub fn Polygon.contains(self, position: Position) -> Bool {
-  @anchor.tells_inside(@border, Point.toward(position.direction()))
+  @has(Point.toward(position.direction()), Cell.at(position))
 }
 
 // `inside` and `outside` can be relied on for every position in the cell. A cell that's within a
@@ -62,12 +88,20 @@ pub fn Polygon.relation_to(self, cell: Cell) -> Relation {
   block = Block.around_ball(outline.center, outline.radius)
   if @border.search(block, (_, arc) => outline.meets(arc)) is not none { return :partial }
 
-  if @anchor.tells_inside(@border, Point.toward(outline.center)) { :inside } else { :outside }
+  if @has(Point.toward(outline.center), cell) { :inside } else { :outside }
 }
 
 pub Polygon is Shape {
   fn contains(self, position: Position) -> Bool { @contains(position) }
   fn relation_to(self, cell: Cell) -> Relation { @relation_to(cell) }
+}
+
+// Any anchor would give the same answer, but one that's near `cell` has the fewest edges to count.
+fn Polygon.has(self, place: Point, cell: Cell) -> Bool {
+  next = @anchors.partition_point(anchor => anchor.cell < cell)
+  (before, after) = (@anchors[max(next - 1, 0)], @anchors[min(next, @anchors.size - 1)])
+  anchor = if cell.id - before.cell.id < after.cell.id - cell.id { before } else { after }
+  anchor.tells_inside(@border, place)
 }
 
 fn Anchor.tells_inside(self, border: ArcTree, place: Point) -> Bool {

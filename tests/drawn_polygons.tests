@@ -99,3 +99,27 @@ test "so it is if one fills the hole in another" (sheet: Sheet, seed: u64) {
   (outer, inner) = (Polygon(frame + holes), Polygon(holes))
   for place in half_steps(sheet, 7) { expect outer.contains(place) != inner.contains(place) }
 }
+
+// It has enough edges for a deep tree and many anchors.
+test "a checkerboard in four frames contains what its drawing does" (sheet: Sheet, seed: u64) {
+  var rng = random.new(seed), drawing = List<List<Dot>>()
+  for x in -4..4 {
+    for y in -4..4 {
+      if (x + y) % 2 == 0 and rng.below(4) > 0 {
+        drawing.push([(x, y), (x + 1, y), (x + 1, y + 1), (x, y + 1)])
+      }
+    }
+  }
+
+  for reach in 5..9 {
+    drawing.push([(-reach, -reach), (reach, -reach), (reach, reach), (-reach, reach)])
+  }
+
+  polygon = Polygon(sheet.rings(drawing))
+  for column in -9..9 {
+    for row in -9..9 {
+      (x, y) = (F64(column) + 0.31, F64(row) + 0.573)
+      expect polygon.contains(sheet.place(x, y)) == drawings.encloses(drawing, x, y)
+    }
+  }
+}
