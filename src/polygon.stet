@@ -11,7 +11,7 @@ import ./point { Point }
 import ./polygon_error { Edge, PolygonError }
 import ./position { Position }
 import ./projection
-import ./ring { Ring }
+import ./ring { Ring, whole_arc }
 import ./shape { Relation, Shape }
 
 // The places that an odd number of rings enclose.
@@ -65,13 +65,27 @@ fn anchor_cells(arcs: [Arc]) -> List<Cell> {
 // sides, or two polygons' shares of an area, wouldn't be what they seem.
 fn check_apart(arcs: [Arc], edges: [Edge], border: ArcTree) fails PolygonError {
   for number, arc in arcs {
-    clash = border.search(
-      Block.around([arc], arc),
-      (later, other) => later > number and (arc.touches(other) or arc.crosses(other)),
-    )
-    later = clash else continue
-    if arc.touches(arcs[later]) { fail :edges_touch(edges[number], edges[later]) }
-    fail :edges_cross(edges[number], edges[later])
+    clash = border.search(Block.around([arc], arc), (later, other) => {
+      if later <= number { return false }
+
+      // Arcs may share an end, but only if it's a corner of both edges.
+      meet_midway =
+        arc.from == other.from and (is_second_half(edges, number) or is_second_half(edges, later))
+      meet_midway or arc.touches(other) or arc.crosses(other)
+    })
+
+    if clash is some(later) { fail fault_between(edges[number], edges[later]) }
+  }
+}
+
+fn is_second_half(edges: [Edge], at: Int) -> Bool { at > 0 and edges[at] == edges[at - 1] }
+
+fn fault_between(one: Edge, other: Edge) -> PolygonError {
+  (a, b) = (whole_arc(one), whole_arc(other))
+  if a.crosses(b) and not a.touches(b) {
+    :edges_cross(one, other)
+  } else {
+    :edges_touch(one, other)
   }
 }
 

@@ -1,10 +1,11 @@
 // One ring of a polygon, and which of its sides it encloses.
 import math { tau }
+import vectors { Vec3, vec3 }
 
 import ./arc { Arc }
 import ./point { Point, side, side_when_nudged }
 import ./polygon_error { Corner, Edge, PolygonError }
-import ./position { Position, earth_radius }
+import ./position { Position, direction_of, earth_radius }
 
 // In meters. Between opposite points, every way is the shortest.
 const nearest_to_opposite = 1.0
@@ -12,41 +13,74 @@ const nearest_to_opposite = 1.0
 // As a share of half the globe.
 const nearest_to_half = 1e-6
 
-// Each arc starts where the one before it ends, and is the edge that has the same index.
+// An edge's middle is worked out apart if its ends are closer than this to opposite, which is about
+// 29 degrees. Rounding its ends would move it ever more, up to millimeters.
+const nearly_opposite = 0.5
+
+// Each arc starts where the one before it ends. It's the edge that has the same index, or half of
+// that.
 pub type Ring { number: Int, pub readonly arcs: List<Arc>, pub readonly edges: List<Edge> }
 
 pub fn Ring.new(number: Int, positions: [Position]) -> Ring fails PolygonError {
-  corners = distinct_corners(number, positions)
-  if corners.size < 3 { fail :too_few_corners(number) }
+  listed = listed_edges(number, positions)
+  if listed.size < 3 { fail :too_few_corners(number) }
 
   var arcs = List<Arc>(), edges = List<Edge>(), seen = Map<Point, Corner>()
-  for at, (from, corner) in corners {
-    if seen.get(from) is some(first) { fail :comes_back(first, corner) }
-    seen[from] = corner
+  for edge in listed {
+    arc = whole_arc(edge)
+    if seen.get(arc.from) is some(first) { fail :comes_back(first, edge.from) }
+    seen[arc.from] = edge.from
 
-    (to, next) = corners[(at + 1) % corners.size]
-    (arc, edge) = (Arc(from, to), Edge { from: corner, to: next })
-    if (arc.start + arc.end).length() * earth_radius < nearest_to_opposite {
-      fail :opposite_points(edge)
+    from_opposite = (arc.start + arc.end).length()
+    if from_opposite * earth_radius < nearest_to_opposite { fail :opposite_points(edge) }
+
+    if from_opposite < nearly_opposite {
+      middle = Point.toward(half_way(edge.from.position, edge.to.position))
+      arcs.extend([Arc(arc.from, middle), Arc(middle, arc.to)])
+      edges.extend([edge, edge])
+    } else {
+      arcs.push(arc)
+      edges.push(edge)
     }
-
-    arcs.push(arc)
-    edges.push(edge)
   }
 
   Ring { number, arcs, edges }
 }
 
-// Leaves out a corner that's repeated at once, and a last one that repeats the first.
-fn distinct_corners(ring: Int, positions: [Position]) -> List<(Point, Corner)> {
-  var corners = List<(Point, Corner)>()
-  for index, position in positions {
-    corners.push((Point.toward(position.direction()), Corner { ring, index, position }))
-  }
-
-  corners.dedup_by(corner => corner.0)
-  if corners.size > 1 and corners[0].0 == corners[corners.size - 1].0 { _ = corners.pop() }
+// There's no edge to a corner that's repeated at once, or from a last one that repeats the first.
+fn listed_edges(ring: Int, positions: [Position]) -> List<Edge> {
+  corners =
+    List.filled_by(positions.size, index => Corner { ring, index, position: positions[index] })
   corners
+    .map(from => Edge { from, to: corners[(from.index + 1) % corners.size] })
+    .filter(edge => point_of(edge.from) != point_of(edge.to))
+}
+
+pub fn whole_arc(edge: Edge) -> Arc { Arc(point_of(edge.from), point_of(edge.to)) }
+
+fn point_of(corner: Corner) -> Point { Point.toward(corner.position.direction()) }
+
+// Returns the sum of two directions, halved. It's written as products, so that nothing is lost when
+// they nearly cancel. Both orders give the same bits, since two polygons may share the edge.
+fn half_way(a: Position, b: Position) -> Vec3<F64> {
+  is_in_order = (a.longitude, a.latitude) < (b.longitude, b.latitude)
+  (west, east) = if is_in_order { (a, b) } else { (b, a) }
+  mean = ((west.latitude + east.latitude) / 2.0).to_radians()
+  (sin_rise, cos_rise) = of_half_the_gap(west.latitude, east.latitude)
+  (sin_turn, cos_turn) = of_half_the_gap(west.longitude, east.longitude)
+
+  outward = mean.cos() * cos_rise * cos_turn
+  eastward = -mean.sin() * sin_rise * sin_turn
+  Vec3 { x, y, .. } = direction_of(0.0, (west.longitude + east.longitude) / 2.0)
+  vec3(outward * x - eastward * y, outward * y + eastward * x, mean.sin() * cos_rise)
+}
+
+// Returns the sine and the cosine of half the way from one angle to another, both in degrees.
+fn of_half_the_gap(from: F64, to: F64) -> (F64, F64) {
+  // If the gap is near 180, the first step is exact, since it takes the larger number.
+  (low, high) = (min(from, to), max(from, to))
+  short_of_half_a_turn = if high >= -low { 180.0 - high + low } else { 180.0 + low - high }
+  (((to - from) / 2.0).to_radians().sin(), (short_of_half_a_turn / 2.0).to_radians().sin())
 }
 
 // Says whether a place, once it's nudged, is on the ring's smaller side. The ring mustn't cross or

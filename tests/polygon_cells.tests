@@ -101,3 +101,18 @@ test "and one whose edge passes a micrometer from its corner" (spot: Spot, level
     }
   }
 }
+
+// Each edge runs along a meridian, or over a pole, and ends from 2 m to 20 km short of opposite.
+test "an edge of nearly half a turn is in place to within a micrometer" (degrees: u8) {
+  (short, meridian) = (each(1e-5, 1e-3, 0.1), F64(degrees) * 0.5 + 0.25)
+  (from, to, on_edge) = each(
+    (Position(short - 90.0, meridian), Position(90.0 - short, meridian), 0.0),
+    (Position(-90.0, 0.0), Position(90.0 - 2.0 * short, meridian), -20.0),
+    (Position(short - 30.0, meridian), Position(short + 30.0, meridian - 180.0), 60.0),
+  )
+  corners = [from, to, Position(0.0, meridian + 90.0)].list()
+  polygon = Polygon([each(corners, corners.reversed())])
+  place = Position(on_edge, meridian)
+  expect polygon.contains(plain.travel(place, pi / 2.0, micrometer))
+  expect not polygon.contains(plain.travel(place, -pi / 2.0, micrometer))
+}

@@ -79,3 +79,11 @@ test "nor can they touch, except at a corner that both list" {
   side = if near[0].latitude > 0.0 { 1 } else { -1 }
   expect Polygon([square, near + ring([(side, 1), (side, 3)])]) succeeds
 }
+
+test "a very long edge can't be crossed or touched at its middle" {
+  long = ring([(0, -85), (0, 85), (-10, 60)])
+  expect Polygon([long, ring([(-85, 0), (85, 0), (0, 170)])]) fails :edges_cross(_, _)
+  expect Polygon([long, ring([(-1, 0), (1, 0), (0, 170)])]) fails :edges_cross(_, _)
+  expect Polygon([long, ring([(0, 0), (1, 1), (1, -1)])]) fails :edges_touch(_, _)
+  expect Polygon([ring([(0, 0), (1, 1), (1, -1)]), long]) fails :edges_touch(_, _)
+}

@@ -1,6 +1,9 @@
 // Checks which places a polygon contains.
+import math { pi }
 import spherecells { BoundingBox, Polygon, Position }
 
+import ../src/samples { Spot }
+import ./plain
 import ./zones { manhattan, octants, rewritten, ring }
 
 test "a long edge bends away from a parallel" {
@@ -49,4 +52,26 @@ test "every place at whole degrees is in just one of eight triangles" {
       expect triangles.count(triangle => triangle.contains(place)) == 1
     }
   }
+}
+
+test "a place on an edge of nearly half a turn is in just one of the polygons that share it" (
+  spot: Spot,
+  degrees: u16,
+) {
+  (middle, heading) = (spot.position(), F64(degrees % 360).to_radians())
+  reach = plain.half_way_around / 2.0 - each(1.0, 1e3, 1e6)
+  (from, to) = (plain.travel(middle, heading, reach), plain.travel(middle, heading + pi, reach))
+  left = Polygon([[from, to, plain.travel(middle, heading - pi / 2.0, 1e6)]])
+  right = Polygon([[to, from, plain.travel(middle, heading + pi / 2.0, 1e6)]])
+
+  // The edge is somewhere among these, since its ends were rounded.
+  var low = -0.1, high = 0.1
+  for _ in 0..40 {
+    meters = (low + high) / 2.0
+    place = plain.travel(middle, heading + pi / 2.0, meters)
+    expect left.contains(place) != right.contains(place)
+    if left.contains(place) { low = meters } else { high = meters }
+  }
+
+  expect -0.1 < low and high < 0.1
 }
