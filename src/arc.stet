@@ -72,3 +72,10 @@ fn Arc.is_beside(self, direction: Vec3<F64>) -> Bool {
     and @end.cross(@normal).dot(direction) > 0.0
     and (@start + @end).dot(direction) > 0.0
 }
+
+pub proof fn an_arc_separates_alike_either_way(a: Point, b: Point, one: Point, other: Point) {
+  claim Arc(a, b).separates(one, other) == Arc(b, a).separates(one, other)
+
+  point.a_nudged_place_is_on_one_side(a, b, one)
+  point.a_nudged_place_is_on_one_side(a, b, other)
+}

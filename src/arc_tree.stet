@@ -26,7 +26,10 @@ pub fn ArcTree.new(arcs: [Arc]) -> ArcTree {
   tree
 }
 
+// allow(deep-input): Each call halves the entries.
 fn ArcTree.add(edit self, entries: [Entry]) {
+  claim terminates
+
   arcs = entries.map(entry => entry.arc)
   longest = arcs.max_by(arc => (arc.end - arc.start).length_squared()) else return
   block = Block.around(arcs, longest)

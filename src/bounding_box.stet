@@ -58,6 +58,7 @@ pub fn BoundingBox.contains(self, position: Position) -> Bool {
   spec is_between_parallels = @south <= position.latitude <= @north
   spec is_pole = position.latitude.abs() == 90.0
 
+  claim never panics
   claim if is_pole or not is_between_parallels { result == is_between_parallels }
   claim if is_between_parallels and not is_pole and @west <= @east {
     result == (@west <= position.longitude <= @east)

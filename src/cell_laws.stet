@@ -69,6 +69,7 @@ pub proof fn a_position_is_within_its_cell(position: Position) {
 
   spec finest = Cell.of_square(projection.finest_square(direction))
   one_container_at_a_level(finest, Cell.at(position), finest)
+  prove Cell.at(position).square() == projection.finest_square(direction)
 }
 
 // So it doesn't matter at which level a place is stored, unless that's coarser than `cell`.

@@ -106,3 +106,12 @@ fn high_half(number: i128) -> i128 { number >> 53 }
 fn low_half(number: i128) -> i128 { number & ((1 << 53) - 1) }
 
 fn sign_of(number: i128) -> Sign { Int(number > 0) - Int(number < 0) }
+
+// So polygons on the two sides of an edge, which run along it opposite ways, can't both have a
+// place or both leave it out.
+pub proof fn a_nudged_place_is_on_one_side(a: Point, b: Point, place: Point) {
+  spec are_in_line = a.y * b.z == a.z * b.y and a.z * b.x == a.x * b.z and a.x * b.y == a.y * b.x
+
+  claim side_when_nudged(a, b, place) == -side_when_nudged(b, a, place)
+  claim (side_when_nudged(a, b, place) == 0) == are_in_line
+}

@@ -92,6 +92,8 @@ fn fault_between(one: Edge, other: Edge) -> PolygonError {
 // A place right on the border may be in or out. Where polygons share that border, corner for
 // corner, it's in just one of them.
 pub fn Polygon.contains(self, position: Position) -> Bool {
+  claim never panics
+
   @has(Point.toward(position.direction()), Cell.at(position))
 }
 
