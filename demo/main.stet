@@ -1,6 +1,6 @@
-// Keeps some towns in a table that's sorted by cell number, and finds those near a place. The
+// Keeps some towns in a table that's sorted by cell number, and finds those in a shape. The
 // searches cross the date line and the North Pole with no special case.
-import spherecells { Cell, Circle, Covering, Position }
+import spherecells { BoundingBox, Cell, Circle, Covering, Polygon, Position, Shape }
 
 // Storing and searching both go by this. A search at a finer level than the table's loses towns.
 const table_level = 29
@@ -33,15 +33,15 @@ fn sorted_rows() -> List<Row> {
   rows
 }
 
-fn names_within(rows: [Row], circle: Circle) -> List<Text> {
+fn names_within(rows: [Row], shape: any Shape) -> List<Text> {
   var names = List<Text>()
-  for range in Covering(circle, budget: 12, finest_level: table_level).ranges() {
+  for range in Covering.of(shape, budget: 12, finest_level: table_level).ranges() {
     // In SQL, this is WHERE cell_id BETWEEN first AND last.
     start = rows.partition_point(row => row.cell_id < range.first)
     end = rows.partition_point(row => row.cell_id <= range.last)
     for row in rows[start..end] {
-      // Only a cell on the rim can hold a town that's too far away.
-      if range.is_inside or circle.contains(row.position) { names.push(row.name) }
+      // Only a cell on the border can hold a town that's outside.
+      if range.is_inside or shape.contains(row.position) { names.push(row.name) }
     }
   }
 
@@ -58,4 +58,10 @@ fn main() {
   print_search(rows, "Paris", Position(48.86, 2.35), 400.0)
   print_search(rows, "Suva", Position(-18.14, 178.44), 1200.0)
   print_search(rows, "the North Pole", Position(90.0, 0.0), 1500.0)
+
+  view = BoundingBox(south: -25.0, west: 175.0, north: -15.0, east: -170.0)
+  Console.print("On a map of Fiji and Tonga: {names_within(rows, view).join(", ")}")
+
+  zone = Polygon([[Position(53.5, 4.0), Position(49.5, 3.0), Position(52.5, 15.0)]])
+  Console.print("In a delivery zone: {names_within(rows, zone).join(", ")}")
 }
