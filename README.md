@@ -1,32 +1,49 @@
 # spherecells
 Cell numbers for keeping places in an ordinary sorted table. They work as well at the poles and the date line as anywhere else.
 
-The globe is projected onto the six faces of a cube, and each face is quartered again and again, from level 0 (a whole face) to level 29 (about 2 cm across). Store each place under its cell's number. To find the places in a circle, cover the circle with a few cells and scan their ranges of numbers.
+The globe is projected onto the six faces of a cube, and each face is quartered again and again, from level 0 (a whole face) to level 29 (about 2 cm across). Store each place under its cell's number. To find the places in a circle, a box or a polygon, cover that shape with a few cells and scan their ranges of numbers.
 
 Add the package with `stet add DIR geo/spherecells`, where DIR is this folder.
 
 ```stet
-import geo/spherecells { Cell, Circle, Covering, Position }
+import geo/spherecells { BoundingBox, Cell, Circle, Covering, Polygon, Position, Shape }
 
 const table_level = 29  // Use the same level to store and to search.
 
-fn main() {
-  louvre = Position(48.8606, 2.3376)  // Latitude and longitude, in degrees.
-  id = Cell.at(louvre, table_level).id  // This is the key to store.
+data Row { id: Int, name: Text, position: Position }
 
-  circle = Circle(Position(48.8566, 2.3522), 5000.0)  // The radius is in meters.
-  for range in Covering(circle, budget: 20, finest_level: table_level).ranges() {
-    // A covering is larger than its circle, so check what you find unless it's marked as inside.
-    if range.first <= id <= range.last and (range.is_inside or circle.contains(louvre)) {
-      Console.print("The Louvre is within 5 km, under the key {id}")
+// One scan serves all three shapes.
+fn search(rows: [Row], shape: any Shape) -> List<Text> {
+  var names = List<Text>()
+  for range in Covering.of(shape, budget: 20, finest_level: table_level).ranges() {
+    // In SQL, this is WHERE id BETWEEN first AND last.
+    for row in rows.filter(row => range.first <= row.id <= range.last) {
+      // A covering is larger than its shape, so check what you find unless it's marked as inside.
+      if range.is_inside or shape.contains(row.position) { names.push(row.name) }
     }
   }
+
+  names
+}
+
+fn main() {
+  louvre = Position(48.8606, 2.3376)  // Latitude and longitude, in degrees.
+  rows = [Row { id: Cell.at(louvre, table_level).id, name: "Louvre", position: louvre }]
+
+  circle = Circle(Position(48.8566, 2.3522), 5000.0)  // The radius is in meters.
+  Console.print("Within 5 km: {search(rows, circle)}")
+
+  view = BoundingBox(south: 48.85, west: 2.33, north: 48.87, east: 2.36)
+  Console.print("On the map: {search(rows, view)}")
+
+  zone = Polygon([[Position(48.85, 2.32), Position(48.85, 2.36), Position(48.88, 2.34)]])
+  Console.print("In the zone: {search(rows, zone)}")
 }
 ```
 
-`finest_level` is the level at which your table is stored. For a table of mixed levels, pass the coarsest. **A level finer than the table's still loses places,** and can take some outside the circle for inside. The package never sees your table, so it can't tell. A coarser level is safe, but can leave more rows to check.
+`finest_level` is the level at which your table is stored. For a table of mixed levels, pass the coarsest. **A level finer than the table's still loses places,** and can take some outside the shape for inside. The package never sees your table, so it can't tell. A coarser level is safe, but can leave more rows to check.
 
-`finest_level` has no default, so a program that leaves it out doesn't build. If the compiler says that `Covering` "takes 3 arguments, but this call passes 2", add your table's level. Calls that used to leave it out got 29.
+`finest_level` has no default, so a program that leaves it out doesn't build. If the compiler says that `Covering` or `Covering.of` "takes 3 arguments, but this call passes 2", add your table's level. Calls that used to leave it out got 29.
 
 demo/main.stet stores and searches a table of towns. Build it with `stet build demo/main.stet -o tmp/demo`, and run tmp/demo.
 
@@ -44,9 +61,12 @@ demo/main.stet stores and searches a table of towns. Build it with `stet build d
 | `cell.contains(other)`, `cell.overlaps(other)` | How two cells nest |
 | `cell.center()`, `cell.corners()` | Where the cell is. Its edges are arcs of great circles. |
 | `Circle(center, radius)` | A circle of any size from a point to the whole globe. It fails for a radius that's negative or NaN. |
-| `circle.contains(position)` | Whether a place is in the circle or on its rim |
-| `circle.relation_to(cell)` | `:inside`, `:outside` or `:partial` |
-| `Covering(circle, budget, finest_level)` | At most `budget` cells that cover the circle. None is finer than `finest_level`, which is your table's level. |
+| `BoundingBox(south, west, north, east)` | A box, in degrees. It fails with a `BoxError` if south is above north, a latitude is beyond 90, or a number isn't finite. |
+| `Polygon(rings)` | A polygon, from one or more lists of positions. It fails with a `PolygonError`, as below. |
+| `shape.contains(position)` | Whether a place is in a circle, a box or a polygon. A circle's rim and a box's sides count. |
+| `shape.relation_to(cell)` | `:inside`, `:outside` or `:partial`. It errs only toward `:partial`, and only within a micrometer of the border. |
+| `Covering.of(shape, budget, finest_level)` | At most `budget` cells that cover the shape. None is finer than `finest_level`, which is your table's level. |
+| `Covering(circle, budget, finest_level)` | The same, for a circle only |
 | `covering.cells` | Each `cell` in the order of their numbers, with its mark `is_inside` |
 | `covering.ranges()` | The same as ranges of numbers, joined where they follow one another and are marked alike |
 
@@ -54,36 +74,67 @@ A `Level` is from 0 to 29, a `Face` is from 0 to 5, and a `Budget` is 6 or more.
 
 The globe is a sphere of the Earth's mean radius (`earth_radius`, 6,371,008.8 m), so distances can differ from the real Earth's by about half a percent. The projection and the Hilbert curve are those of Google's S2, and a cell's number is a quarter of its number there. A position that's right on an edge may get the cell on the other side of it from S2's.
 
-At level 29, and for a radius of a meter or more, a covering has on average under 2.5 times its circle's area with a budget of 6, about 1.4 times with 20, and 1.1 times with 100. In bench/main.stet on one machine, a position's cell took 70 ns, a covering of 8 cells 9 µs, and one of a million cells 0.9 s and 45 MB.
+At level 29, and for a radius of a meter or more, a circle's covering has on average under 2.5 times its area with a budget of 6, about 1.4 times with 20, and 1.1 times with 100. In bench/main.stet on one machine, a position's cell took 70 ns, a circle's covering of 8 cells 9 µs, and one of a million cells 0.9 s and 45 MB. A covering of 8 cells took 190 µs for a box, and 75 µs for a triangle.
+
+## Boxes
+A box's sides follow parallels and meridians, and it may be as thin as a line or a point. It runs eastward from its west side, so `BoundingBox(-20.0, 177.0, -16.0, -178.0)` crosses the date line. Longitudes wrap, but if east minus west is 360 or more, the box has every longitude, and its sides read back as -180 and 180. A box that reaches a pole contains that pole.
+
+## Polygons
+An edge is the shorter arc of a great circle, and a ring's last corner joins its first. A corner that's repeated at once, or a last one that repeats the first, counts once. A ring encloses the smaller of its two sides, whichever way it runs, and may cross the date line or go around or through a pole. A place is in the polygon if an odd number of rings enclose it, so a ring inside another is a hole, and one beside it is an island.
+
+**A long edge bends away from a parallel,** toward the nearer pole. The edge from (40, -60) to (40, 60) reaches latitude 59. So the polygon with the corners of the box (40, -60, 60, 60) contains (65, 0) and not (45, 0), which is the opposite of the box. Use a box for a map's view, and add corners along a border that should follow a parallel.
+
+A place right on an edge or a corner may be in or out. But where polygons divide an area between them, listing the same corners along each shared border, each place within the area is in exactly one.
+
+| `PolygonError` | When |
+|-|-|
+| `:no_rings` | The list of rings is empty |
+| `:too_few_corners(ring)` | A ring has fewer than three corners |
+| `:comes_back(first, again)` | A ring comes back to one of its corners |
+| `:opposite_points(edge)` | An edge's ends are within a meter of opposite |
+| `:edges_cross(one, other)` | Two edges cross, in one ring or two |
+| `:edges_touch(one, other)` | Two edges touch, to within 0.64 micrometers, other than at one corner that both list. Rings can't share an edge. |
+| `:half_the_globe(ring)` | A ring encloses half the globe, to within a millionth of that |
+
+An `Edge` runs `from` one `Corner` `to` another, and a `Corner` has the `ring` and the `index` at which you gave it, counted from 0, and its `position`. The failure prints as, for instance, "ring 0's edge from corner 1 (0, 2) to corner 2 (2, 2) crosses ring 1's edge from corner 0 (1, 1) to corner 1 (1, 3)".
+
+There's no limit on rings or corners. In bench/long_border.stet, making a border of 100,000 corners, asking it of 90,601 places and covering it with 1,000 cells took 0.6 s and under 90 MB. With that many long edges side by side, as in a cog or a comb, it took from 2 to 8 s. Rings that all meet at one corner take time by the square of their number, and 3,000 of them took a second to make.
 
 ## What's proved
 - `Position` and `Circle` refuse just the numbers that the table above says. A position keeps its latitude, and away from the poles it keeps a longitude that needn't wrap. A pole's longitude is 0, and equal positions are the same to the bit, so they have the same cells.
-- The shape that `relation_to` judges by is always the one worked out from the circle's own center and radius. That it's worked out correctly is only tested.
+- `BoundingBox` refuses just the numbers that the table says. It keeps its latitudes, and longitudes that needn't wrap, and it runs from -180 to 180 if it's 360 wide or more. It contains just the places between the sides that it has kept, and a pole that it reaches. Wrapping its longitudes is only tested.
+- Once a polygon's corners and a place are rounded, to about a nanometer, the side of an edge that the place is on is worked out exactly. A place that's on the edge is given to just one side, whichever way the edge runs. Whether an edge lies between two places doesn't depend on which way it runs either. What a polygon makes of those answers is only tested.
+- The form that a circle's `relation_to` judges by is always the one worked out from its own center and radius. That it's worked out correctly is only tested.
 - A position has exactly one cell at each level, and its parent is the position's cell at the level above.
 - A position's unit vector passes within the edges of the level 29 cell that `Cell.at` gives it, give or take a tenth of a micrometer on the ground. Turning degrees into a unit vector, and corners back into degrees, is only tested.
 - Each square of each face's grid has one number. A cell's range holds the numbers of just the squares inside it, and its four children divide it between them.
 - A cell's center is a corner of each of its children. The center of a level 29 cell, which has none, is only tested.
 - A cell has four different neighbors at its level. Each shares an edge with it on the cube, and has it as a neighbor. That their corners meet on the ground is only tested.
-- The search for a covering ends. The covering keeps to its budget and its finest level, and no two of its cells overlap.
+- For each of the three shapes, the search for a covering ends. The covering keeps to its budget and its finest level, and no two of its cells overlap.
 - A covering leaves out only what's in a cell that `relation_to` calls outside, and marks just those of its cells that `relation_to` calls inside.
 - A covering's ranges are in order and don't overlap. Of the cells at its finest level or any finer one, they hold just those that the covering does, with the same marks.
-- `Cell.at`, `Cell.from_id`, `parent`, `ancestor`, `children`, `neighbors`, `Circle`, `Covering` and `ranges` never panic on arguments of the right types. That leaves out running out of memory, which a huge budget can do.
+- `Cell.at`, `Cell.from_id`, `parent`, `ancestor`, `children`, `neighbors`, `Circle`, `BoundingBox`, a box's or a polygon's `contains`, each shape's `relation_to`, `Covering`, `Covering.of` and `ranges` never panic on arguments of the right types. That leaves out running out of memory, which a huge budget can do.
 
 ### Proved from one assumption
-The assumption is that `relation_to` never calls one of a place's cells outside if `circle.contains` the place, or inside if it doesn't. That's `Circle.cells_agree` in src/circle.stet, and **it's only tested.** For any circle and place that it's true of, with the place stored at the covering's `finest_level` or a finer one, src/covering_laws.stet proves these:
-- If `circle.contains` the place, its cell is in one of the covering's cells.
-- If its cell is in one that's marked as inside, `circle.contains` it.
-- A scan like the example's finds it exactly once if it's in the circle, and otherwise doesn't find it.
+The assumption is that `relation_to` never calls one of a place's cells outside if the shape `contains` the place, or inside if it doesn't. That's `cells_agree` in src/shape.stet, and **it's only tested.** For any circle, box or polygon and any place that it's true of, with the place stored at the covering's `finest_level` or a finer one, src/covering_laws.stet and src/scan_laws.stet prove these:
+- If the shape contains the place, its cell is in one of the covering's cells.
+- If its cell is in one that's marked as inside, the shape contains it.
+- A scan like the example's finds it exactly once if it's in the shape, and otherwise doesn't find it.
 
 ## What's only tested
-The prover can't follow sines and cosines. So that part of the geometry is tested against separate, plain formulas, most of all at the poles, the date line, the cube's folds and the circle's rim.
-- The assumption above, with places that are on a rim and a cell's edge at once, and with rims that are one float nearer or farther.
-- That `relation_to` errs only toward `:partial`, and only within a micrometer of the rim.
+The prover can't follow sines and cosines. So that part of the geometry is tested against separate, plain formulas, most of all at the poles, the date line, the cube's folds and the shape's border.
+- The assumption above, for each shape, with places that are on its border and a cell's edge at once, and with places and rims that are one float off.
+- That `relation_to` errs only toward `:partial`, and only within a micrometer of the border.
+- Which places a polygon contains, which polygons are refused, and that a failure names the right corners. tests/drawn_polygons.tests checks those against exact drawings on a flat sheet, at any size and anywhere on the globe.
+- That polygons which divide an area have each place in exactly one, and that no answer depends on where a ring starts, which way it runs or the order of the rings.
+- That a border of 100,000 corners takes under 10 seconds, in test/long_border.sh.
 - That distances are right, and so is `circle.contains`. That a longitude wraps without rounding, so that a place on the date line has one cell however it's written.
 - That stored numbers keep matching. tests/stored_keys.tests pins those of 38 places on edges and of every place at whole degrees, and pins 1,296 crossings of edges to the last bit. The numbers match S2's at nine other places.
-- How closely a covering fits, and that it never splits a cell that's inside the circle.
+- How closely a covering fits, and that it never splits a cell that's inside a circle.
 
 The compiler is what refuses a call to `Covering` with no level. test/level_is_required.sh tries one, and fails if it builds.
 
 ## What's checked at run time
 A position's degrees are checked to be in range once they've been wrapped or worked out, in `Position`, `center` and `corners`. What's proved of those three calls is about the ones that return. Only a bug could make the check fail, and tests try the inputs at their limits. Even so, a program that says `must not panic` can't be released if it makes those calls.
+
+Making a polygon isn't proved never to panic either. Its indexes are checked as it runs.
