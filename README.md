@@ -74,7 +74,7 @@ A `Level` is from 0 to 29, a `Face` is from 0 to 5, and a `Budget` is 6 or more.
 
 The globe is a sphere of the Earth's mean radius (`earth_radius`, 6,371,008.8 m), so distances can differ from the real Earth's by about half a percent. The projection and the Hilbert curve are those of Google's S2, and a cell's number is a quarter of its number there. A position that's right on an edge may get the cell on the other side of it from S2's.
 
-At level 29, and for a radius of a meter or more, a circle's covering has on average under 2.5 times its area with a budget of 6, about 1.4 times with 20, and 1.1 times with 100. In bench/main.stet on one machine, a position's cell took 70 ns, a circle's covering of 8 cells 9 µs, and one of a million cells 0.9 s and 45 MB. A covering of 8 cells took 190 µs for a box, and 75 µs for a triangle.
+At level 29, and for a radius of a meter or more, a circle's covering has on average under 2.5 times its area with a budget of 6, about 1.4 times with 20, and 1.1 times with 100. In bench/main.stet on one machine, a position's cell took 70 ns, a circle's covering of 8 cells 9 µs, and one of a million cells 0.9 s and 45 MB. A covering of 8 cells took 200 µs for a box, and 80 µs for a triangle.
 
 ## Boxes
 A box's sides follow parallels and meridians, and it may be as thin as a line or a point. It runs eastward from its west side, so `BoundingBox(-20.0, 177.0, -16.0, -178.0)` crosses the date line. Longitudes wrap, but if east minus west is 360 or more, the box has every longitude, and its sides read back as -180 and 180. A box that reaches a pole contains that pole.
@@ -98,7 +98,7 @@ A place right on an edge or a corner may be in or out. But where polygons divide
 
 An `Edge` runs `from` one `Corner` `to` another, and a `Corner` has the `ring` and the `index` at which you gave it, counted from 0, and its `position`. The failure prints as, for instance, "ring 0's edge from corner 1 (0, 2) to corner 2 (2, 2) crosses ring 1's edge from corner 0 (1, 1) to corner 1 (1, 3)".
 
-There's no limit on rings or corners. In bench/long_border.stet, making a border of 100,000 corners, asking it of 90,601 places and covering it with 1,000 cells took 0.6 s and under 90 MB. With that many long edges side by side, as in a cog or a comb, it took from 2 to 8 s. Rings that all meet at one corner take time by the square of their number, and 3,000 of them took a second to make.
+There's no limit on rings or corners. In bench/long_border.stet, making a border of 100,000 corners, asking it of 90,601 places and covering it with 1,000 cells took 0.7 s and under 90 MB. Long edges that run side by side are slower: a cog with as many corners took 4 s, and a comb can take a few times that. Rings that all meet at one corner take time by the square of their number, and 3,000 of them took about a second to make.
 
 ## What's proved
 - `Position` and `Circle` refuse just the numbers that the table above says. A position keeps its latitude, and away from the poles it keeps a longitude that needn't wrap. A pole's longitude is 0, and equal positions are the same to the bit, so they have the same cells.

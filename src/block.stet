@@ -1,5 +1,4 @@
 // Rectangular blocks in space that hold arcs, to tell quickly which can't be near each other.
-import arrays
 import vectors { Vec3, vec3 }
 
 import ./arc { Arc }
@@ -14,8 +13,13 @@ data Span { axis: Vec3<F64>, reach: F64 }
 
 // Holds a ball, and the margin around it.
 pub fn Block.around_ball(center: Vec3<F64>, radius: F64) -> Block {
-  axes = [vec3(1.0, 0.0, 0.0), vec3(0.0, 1.0, 0.0), vec3(0.0, 0.0, 1.0)]
-  Block { center, spans: arrays.map(axes, axis => Span { axis, reach: radius + margin }) }
+  reach = radius + margin
+  spans = [
+    Span { axis: vec3(1.0, 0.0, 0.0), reach },
+    Span { axis: vec3(0.0, 1.0, 0.0), reach },
+    Span { axis: vec3(0.0, 0.0, 1.0), reach },
+  ]
+  Block { center, spans }
 }
 
 // Holds the arcs, and the margin around them. It lies along `guide`, which is one of them.
@@ -25,18 +29,14 @@ pub fn Block.around(arcs: [Arc], guide: Arc) -> Block {
     return Block.around_ball(guide.start, (guide.end - guide.start).length())
   }
 
-  var center = Vec3<F64>.zero()
-  axes = [guide.normal, guide.normal.cross(guide.start), guide.start]
-  spans = arrays.map(axes, axis => {
-    (low, high) = extent(arcs, axis)
-    center += axis.scale((low + high) / 2.0)
-    Span { axis, reach: (high - low) / 2.0 + margin }
-  })
-
-  Block { center, spans }
+  (across_center, across) = fit(arcs, guide.normal)
+  (along_center, along) = fit(arcs, guide.normal.cross(guide.start))
+  (up_center, up) = fit(arcs, guide.start)
+  Block { center: across_center + along_center + up_center, spans: [across, along, up] }
 }
 
-fn extent(arcs: [Arc], axis: Vec3<F64>) -> (F64, F64) {
+// Returns the point of the axis that the arcs are centered on, and how far they reach from there.
+fn fit(arcs: [Arc], axis: Vec3<F64>) -> (Vec3<F64>, Span) {
   var low = F64.infinity(), high = -F64.infinity()
   for arc in arcs {
     // An arc bulges from its chord by at most a quarter of that squared, and only in its own plane.
@@ -46,7 +46,7 @@ fn extent(arcs: [Arc], axis: Vec3<F64>) -> (F64, F64) {
     high = max(high, max(start, end) + bulge)
   }
 
-  (low, high)
+  (axis.scale((low + high) / 2.0), Span { axis, reach: (high - low) / 2.0 + margin })
 }
 
 // Is never false of blocks that meet, though it may be true of some that don't.
@@ -60,6 +60,5 @@ fn Block.has_gap_to(self, other: Block) -> Bool {
 }
 
 fn Block.reach_along(self, axis: Vec3<F64>) -> F64 {
-  [a, b, c] = arrays.map(@spans, span => span.reach * span.axis.dot(axis).abs())
-  a + b + c
+  @spans.sum(span => span.reach * span.axis.dot(axis).abs())
 }

@@ -1,11 +1,11 @@
 // The geometry of a border against a cell.
-import arrays
 import vectors { Vec3 }
 
 import ./arc { Arc }
 import ./cell { Cell }
 import ./point { Point }
 import ./projection
+import ./square { Face }
 
 // A cell's edges, with the cell to the left of each, and a ball that holds all of the cell.
 // `center` is a unit vector.
@@ -17,15 +17,18 @@ pub type Outline {
 
 pub fn Outline.new(cell: Cell) -> Outline {
   square = cell.square()
-  [a, b, c, d] = arrays.map(
-    projection.bounds(square).corners(),
-    corner => Point.toward(projection.from_face(square.face, corner)),
-  )
-  edges = [Arc(a, b), Arc(b, c), Arc(c, d), Arc(d, a)]
+  [a, b, c, d] = projection.bounds(square).corners()
+  face = square.face
+  [p, q, r, s] = [point_on(face, a), point_on(face, b), point_on(face, c), point_on(face, d)]
+  edges = [Arc(p, q), Arc(q, r), Arc(r, s), Arc(s, p)]
   center = projection.center(square).normalize_or_zero()
   var radius = 0.0
   for edge in edges { radius = max(radius, (edge.start - center).length()) }
   Outline { edges, center, radius }
+}
+
+fn point_on(face: Face, on_face: Vec3<F64>) -> Point {
+  Point.toward(projection.from_face(face, on_face))
 }
 
 // Says whether a unit vector is in the cell, or within the margin of it.

@@ -4,7 +4,6 @@
 
 must only panic explicitly
 
-import hint
 import vectors { Vec3, vec3 }
 
 // Half the width of the cube. One step is at most 1.4 nanometers on the ground.
@@ -66,8 +65,6 @@ pub spec fn determinant(a: Point, b: Point, c: Point) -> Int {
 pub fn side(a: Point, b: Point, c: Point) -> Sign {
   claim (result > 0) == (determinant(a, b, c) > 0) and (result < 0) == (determinant(a, b, c) < 0)
 
-  hint.no_inline()  // Inlined, it adds minutes to the build of any program that has a polygon.
-
   // The determinant can take 160 bits, so it's added up in two halves.
   Cross { x, y, z } = cross(a, b)
   low = low_half(x) * c.x + low_half(y) * c.y + low_half(z) * c.z
@@ -101,9 +98,10 @@ fn sign_of_nudge(x: i128, y: i128, z: i128) -> Sign {
   sign_of(if x != 0 { x } else if y != 0 { y } else { z })
 }
 
-fn high_half(number: i128) -> i128 { number >> 53 }
+// A shift and a mask would do, but they add minutes to the build of any program with a polygon.
+fn high_half(number: i128) -> i128 { number / (1 << 53) }
 
-fn low_half(number: i128) -> i128 { number & ((1 << 53) - 1) }
+fn low_half(number: i128) -> i128 { number % (1 << 53) }
 
 fn sign_of(number: i128) -> Sign { Int(number > 0) - Int(number < 0) }
 
