@@ -1,7 +1,8 @@
 # Notes
 
 ## Open questions
-- A ring is refused if it "encloses half the globe, to within a millionth". Is that a millionth of the half, or of the globe? We took the half, which refuses fewer rings: those within 255 square kilometers of it.
+- What if a shape touches more cells of the coarsest level than the budget allows? The ticket doesn't say, and no covering could keep rules 4, 5 and 14 at once. So asking fails with `:over_budget`, which gives the budget and that level. Would you rather have the budget give way?
+- Is a call of its own right for the coarsest level? It's given to `Covering.between`, and left out by calling `Covering.of` or `Covering`. If those two could fail, a caller that lists its failures would stop building, against rule 13.
 
 ## Rules that must always hold
 1. A position has exactly one cell at each level, however it's written, and that cell is inside its cell at the level above.
@@ -16,7 +17,8 @@
 10. If I give my table's level, or the coarsest if it mixes levels, a scan finds each place in the shape once, and no other.
 11. Where polygons divide an area between them, listing the same corners along each shared border, every place within the area is in exactly one, even on a border or a corner.
 12. Whether a polygon contains a place never depends on where a ring starts, which way it runs, or the order of the rings.
-13. A program that builds today still builds, and a circle's covering stays as it is.
+13. A program that builds today still builds, and gets the same coverings of all three shapes.
+14. If I file each place at every level from the coarsest to the finest, look up a covering's cells, and check the places under unmarked ones, I find each place in the shape once, and no other.
 
 ## Other rules
 - A position on an edge or a corner belongs to one of the cells that meet there. Which one is up to rounding, and where that leaves a tie, it's the face with the lowest `face % 3`, and then the higher column or row. That holds whatever S2 does with a tie, since keys may be stored.
@@ -24,7 +26,9 @@
 - A cell prints as its face and then the child taken at each level, as in `2/0313`.
 - A cell is only marked as inside if it clears the shape's border by 0.64 micrometers, so that rounding can't break rule 7. One that just touches the border isn't, so a covering of the northern half of the globe marks no cell along the equator.
 - A budget has no upper limit, and memory grows with it. With `Int.max_value()` at level 29, a radius of 10 km gives 11 million cells in 210 MB, and a radius of 1,000 km would need about a hundred times that.
-- A covering doesn't split a cell that's inside the shape, so it may use less than its budget.
+- A covering splits a cell that's inside the shape down to its coarsest level and no further, so it may use less than its budget.
+- The budget goes first to the cells of the coarsest level, and only what's left goes to a closer fit. So on a tight budget, a coarsest level can change the ranges.
+- A coarsest level that's finer than the finest is refused as that, whatever the budget.
 - A larger budget fits closer on average, but not always. At worst, one more cell has been seen to add a fifth to a covering's area.
 - A box's east minus west is rounded as any float is, so a box from 0.2 to 360.2 takes in every longitude. One from 180 to -180 is just the date line.
 - A polygon is refused if a corner is within 0.64 micrometers of an edge that doesn't end there. So are rings that share an edge, a ring that doubles back, and an edge that's shorter than that. Corners that only rounding tells apart, by a nanometer or so, may count as one.
