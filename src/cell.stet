@@ -149,6 +149,19 @@ pub spec fn divides(whole: Cell, quarters: [Cell; 4]) -> Bool {
     and quarters[3].last_id() == whole.last_id()
 }
 
+// Returns the coarsest cell that begins where this one ends, or none at the end of the last face.
+internal fn Cell.following(self) -> Cell? {
+  claim (result is none) == (@last_id() == Cell.of_face(5).last_id())
+  claim if result is some(next) {
+    next.first_id() == @last_id() + 2 and next.level() <= @level()
+  }
+
+  // A cell can begin here if the numbers before it are a whole number of cells of its size.
+  before = @last_id() + 1
+  height = min((u64(before).trailing_zeros() - 1) / 2, max_level)
+  Cell.from_id(before + level_mark(max_level - height))
+}
+
 // Returns the cell at the same level across one side, which may be on another face.
 pub fn Cell.neighbor(self, side: Side) -> Cell {
   claim result.level() == @level()

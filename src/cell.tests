@@ -104,3 +104,20 @@ test "cells that follow one another are neighbors, even from one face to the nex
   cells = all_cells(each(0..=4))
   for at, cell in cells { expect cell.neighbors().has(cells[(at + 1) % cells.size]) }
 }
+
+test "a child is followed by the next child, and the last by whatever follows its parent" (
+  descent: Descent,
+) {
+  cell = descent.cell()
+  [a, b, c, d] = cell.children() else return
+  expect a.following() == b and b.following() == c and c.following() == d
+  expect d.following() == cell.following()
+}
+
+test "a face is followed by the next face, and the last by nothing" {
+  for face in 0..5 {
+    expect Cell.of_face(face).following() == Cell.of_face(face + 1)
+  }
+
+  expect Cell.of_face(5).following() is none
+}
