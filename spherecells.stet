@@ -24,6 +24,7 @@ pub type Circle = circle.Circle
 pub type Corner = polygon_error.Corner
 pub type CoveredCell = covering.CoveredCell
 pub type Covering = covering.Covering
+pub type CoveringError = covering.CoveringError
 pub type Edge = polygon_error.Edge
 pub type Face = square.Face
 pub type IdRange = covering.IdRange

@@ -1,8 +1,8 @@
 // Covers a shape with cells of mixed sizes.
 //
-// The search starts from the faces that the shape touches. It then takes whichever cell on the
-// border is most worth splitting, and replaces it with the quarters that touch the shape, for as
-// long as the budget allows.
+// The search starts from the cells of the coarsest level that the shape touches. It then takes
+// whichever cell on the border is most worth splitting, and replaces it with the quarters that
+// touch the shape, for as long as the budget allows.
 part covering_laws, covering_proof
 
 must only panic explicitly
@@ -53,19 +53,7 @@ pub fn Covering.of(shape: any Shape, budget: Budget, finest_level: Level) -> Cov
       and shape.relation_to(covered.cell) == if covered.is_inside { :inside } else { :partial }
   }
 
-  var draft = Draft.of_faces(shape, finest_level)
-  while not draft.open.is_empty() {
-    invariant draft.finest_level == finest_level
-    invariant draft.is_sound(shape) and draft.is_cover(shape) and draft.size() <= budget
-    decreases draft.undecided()
-
-    draft.decide_next(shape, budget)
-  }
-
-  var cells = take draft.settled
-  cells.sort_by_int(covered => covered.cell.id)
-  proof lone_holders_are_in_order(cells)
-  Covering { cells }
+  search(shape, budget, 0, finest_level) else panic("any budget has room for the six faces")
 }
 
 // `Covering.of` for a circle. It stays apart since callers may write the label `circle:`.
@@ -75,6 +63,35 @@ pub fn Covering.new(circle: Circle, budget: Budget, finest_level: Level) -> Cove
   claim identical(result, Covering.of(circle, budget, finest_level))
 
   Covering.of(circle, budget, finest_level)
+}
+
+pub type CoveringError =
+  | levels_reversed(coarsest_level: Level, finest_level: Level)
+  | over_budget(budget: Budget, coarsest_level: Level)
+
+pub CoveringError is Shown {
+  fn text(self) -> Text {
+    match self {
+      :levels_reversed(coarsest, finest) =>
+        "a covering's coarsest level, {coarsest}, is finer than its finest, {finest}"
+      :over_budget(budget, level) =>
+        "the shape touches more cells of level {level} than the budget of {budget}"
+    }
+  }
+}
+
+// `Covering.of` with no cell coarser than `coarsest_level`, for an index that files each place at
+// every level between the two. It fails if the shape touches more cells of that level than the
+// budget allows. It's a call of its own so that callers of the others have no failure to handle.
+pub fn Covering.between(
+  shape: any Shape,
+  budget: Budget,
+  coarsest_level: Level,
+  finest_level: Level,
+) -> Covering fails CoveringError {
+  if coarsest_level > finest_level { fail :levels_reversed(coarsest_level, finest_level) }
+
+  search(shape, budget, coarsest_level, finest_level) else fail :over_budget(budget, coarsest_level)
 }
 
 // The cell numbers from `first` to `last`, both included.
@@ -139,6 +156,30 @@ pub spec fn is_in_cells(cells: [CoveredCell], cell: Cell, is_inside: Bool) -> Bo
   cells.count(covered => covered.is_inside == is_inside and covered.cell.contains(cell)) > 0
 }
 
+// Returns none if the cells of the coarsest level alone are over the budget.
+fn search(
+  shape: any Shape,
+  budget: Budget,
+  coarsest_level: Level,
+  finest_level: Level,
+) -> Covering? {
+  proved require coarsest_level <= finest_level
+
+  var draft = try Draft.of_coarsest(shape, budget, coarsest_level, finest_level)
+  while not draft.open.is_empty() {
+    invariant draft.finest_level == finest_level
+    invariant draft.is_sound(shape) and draft.is_cover(shape) and draft.size() <= budget
+    decreases draft.undecided()
+
+    draft.decide_next(shape, budget)
+  }
+
+  var cells = take draft.settled
+  cells.sort_by_int(covered => covered.cell.id)
+  proof lone_holders_are_in_order(cells)
+  Covering { cells }
+}
+
 data Judged { cell: Cell, relation: Relation }
 
 fn judge(shape: any Shape, cell: Cell) -> Judged {
@@ -155,23 +196,34 @@ data Draft { finest_level: Level, settled: List<CoveredCell> = [], open: Heap<Ca
 
 fn Draft.size(self) -> Int { @settled.size + @open.size }
 
-fn Draft.of_faces(shape: any Shape, finest_level: Level) -> Draft {
-  claim result.finest_level == finest_level
-  claim result.is_sound(shape) and result.is_cover(shape) and result.size() <= 6
+// Walks the cells in the order of their numbers, and goes down only into those that the shape
+// touches. It gives up as soon as it's over the budget, since a level can have 10^18 cells.
+fn Draft.of_coarsest(
+  shape: any Shape,
+  budget: Budget,
+  coarsest_level: Level,
+  finest_level: Level,
+) -> Draft? {
+  proved require coarsest_level <= finest_level
 
-  var draft = Draft { finest_level }
-  for face in 0..6 {
-    invariant draft.is_sound(shape) and draft.size() <= face
-    invariant every finest: Cell {
-      draft.holders(finest) <= Int(finest.face() < face)
-        and (if is_reached(shape, finest) and finest.face() < face { draft.holders(finest) == 1 })
-    }
-
-    proof a_face_holds_its_cells(face)
-    draft.add(shape, judge(shape, Cell.of_face(face)))
+  claim if result is some(draft) {
+    draft.finest_level == finest_level
+      and draft.is_sound(shape)
+      and draft.is_cover(shape)
+      and draft.size() <= budget
   }
 
-  draft
+  var draft = Draft { finest_level }, cell = Cell.of_face(0)
+  loop {
+    judged = judge(shape, cell)
+    if is_needed(judged) and cell.level() < coarsest_level and cell.children() is some(children) {
+      cell = children[0]
+    } else {
+      draft.add(shape, judged)
+      if draft.size() > budget { return none }
+      cell = cell.following() else return draft
+    }
+  }
 }
 
 // Splits the open cell that's most worth it, or settles it if its quarters wouldn't fit.

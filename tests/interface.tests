@@ -1,6 +1,6 @@
 // Makes the calls that are otherwise only tested in src/, where a test would still pass if users
 // could no longer make them.
-import spherecells { Cell, Circle, Covering, Position, PositionError, Side }
+import spherecells { BadRadius, Cell, Circle, Covering, Position, PositionError, Side }
 
 test "a stored number gives its cell back" {
   cell = Cell.at(Position(48.8606, 2.3376), 12)
@@ -33,4 +33,15 @@ test "a circle is covered alike by either call, and its label still builds" {
   paris = Circle(Position(48.8566, 2.3522), 1500.0)
   expect Covering(circle: paris, budget: 20, finest_level: 12).cells
     == Covering.of(paris, budget: 20, finest_level: 12).cells
+}
+
+// This stops building if either call gains a failure.
+fn cover_twice(center: Position, radius: F64) -> (Covering, Covering) fails BadRadius {
+  circle = Circle(center, radius)
+  (Covering(circle, 20, 12), Covering.of(circle, 20, 12))
+}
+
+test "a caller that gives no coarsest level has no failure of a covering to handle" {
+  (one, other) = cover_twice(Position(48.8566, 2.3522), 1500.0)
+  expect one.cells.size == 6 and other.cells.size == 6
 }
