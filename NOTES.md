@@ -27,7 +27,7 @@
 - A cell is only marked as inside if it clears the shape's border by 0.64 micrometers, so that rounding can't break rule 7. One that just touches the border isn't, so a covering of the northern half of the globe marks no cell along the equator.
 - A budget has no upper limit, and memory grows with it. With `Int.max_value()` at level 29, a radius of 10 km gives 11 million cells in 210 MB, and a radius of 1,000 km would need about a hundred times that.
 - A covering splits a cell that's inside the shape down to its coarsest level and no further, so it may use less than its budget.
-- The budget goes first to the cells of the coarsest level, and only what's left goes to a closer fit. So on a tight budget, a coarsest level can change the ranges.
+- The budget goes first to the cells of the coarsest level, and only what's left goes to a closer fit. So on a tight budget, a coarsest level can change the ranges, and rarely does so even where no cell was coarser.
 - A coarsest level that's finer than the finest is refused as that, whatever the budget.
 - A larger budget fits closer on average, but not always. At worst, one more cell has been seen to add a fifth to a covering's area.
 - A box's east minus west is rounded as any float is, so a box from 0.2 to 360.2 takes in every longitude. One from 180 to -180 is just the date line.

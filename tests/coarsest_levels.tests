@@ -26,7 +26,7 @@ fn around_louvre(covering: Covering) -> List<(Int, Level, Bool)> {
     .map(covered => (covered.cell.id, covered.cell.level(), covered.is_inside))
 }
 
-test "a coarsest level that no cell is coarser than changes nothing" {
+test "with budget to spare, a coarsest level that no cell is coarser than changes nothing" {
   covering = Covering.of(paris(), 500, 14)
   expect covering.cells.size == 138 and covering.ranges().size == 63
   expect covering.cells.count(covered => covered.is_inside) == 54
