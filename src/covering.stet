@@ -53,7 +53,8 @@ pub fn Covering.of(shape: any Shape, budget: Budget, finest_level: Level) -> Cov
       and shape.relation_to(covered.cell) == if covered.is_inside { :inside } else { :partial }
   }
 
-  search(shape, budget, 0, finest_level) else panic("any budget has room for the six faces")
+  levels = Levels { coarsest: 0, finest: finest_level }
+  search(shape, budget, levels) else panic("any budget has room for the six faces")
 }
 
 // `Covering.of` for a circle. It stays apart since callers may write the label `circle:`.
@@ -89,9 +90,25 @@ pub fn Covering.between(
   coarsest_level: Level,
   finest_level: Level,
 ) -> Covering fails CoveringError {
+  claim never panics
+  claim terminates
+  claim (fails :levels_reversed(coarsest, finest)
+      and coarsest == coarsest_level
+      and finest == finest_level)
+    == (coarsest_level > finest_level)
+  claim if fails :over_budget(_, _) { touched_count(shape, coarsest_level) > budget }
+  claim if succeeds {
+    result.keeps_rules(shape, budget, Levels { coarsest: coarsest_level, finest: finest_level })
+  }
+
+  claim if coarsest_level == 0 {
+    succeeds and identical(result, Covering.of(shape, budget, finest_level))
+  }
+
   if coarsest_level > finest_level { fail :levels_reversed(coarsest_level, finest_level) }
 
-  search(shape, budget, coarsest_level, finest_level) else fail :over_budget(budget, coarsest_level)
+  levels = Levels { coarsest: coarsest_level, finest: finest_level }
+  search(shape, budget, levels) else fail :over_budget(budget, coarsest_level)
 }
 
 // The cell numbers from `first` to `last`, both included.
@@ -156,18 +173,37 @@ pub spec fn is_in_cells(cells: [CoveredCell], cell: Cell, is_inside: Bool) -> Bo
   cells.count(covered => covered.is_inside == is_inside and covered.cell.contains(cell)) > 0
 }
 
-// Returns none if the cells of the coarsest level alone are over the budget.
-fn search(
-  shape: any Shape,
-  budget: Budget,
-  coarsest_level: Level,
-  finest_level: Level,
-) -> Covering? {
-  proved require coarsest_level <= finest_level
+data Levels { coarsest: Level, finest: Level } where coarsest <= finest
 
-  var draft = try Draft.of_coarsest(shape, budget, coarsest_level, finest_level)
+// A cell is only finer than the coarsest level if its parent is on the border.
+spec fn Levels.allow(self, shape: any Shape, cell: Cell) -> Bool {
+  @coarsest <= cell.level() <= @finest
+    and (cell.level() == @coarsest
+      or (cell.parent() is some(parent) and shape.relation_to(parent) == :partial))
+}
+
+// It's within the budget and the levels, leaves out nothing that's reached, and is rightly marked.
+spec fn Covering.keeps_rules(self, shape: any Shape, budget: Budget, levels: Levels) -> Bool {
+  @cells.size <= budget
+    and (every finest: Cell {
+      if is_reached(shape, finest) { @cells.any(covered => covered.cell.contains(finest)) }
+    })
+    and (every covered in @cells {
+      levels.allow(shape, covered.cell)
+        and shape.relation_to(covered.cell) == if covered.is_inside { :inside } else { :partial }
+    })
+}
+
+// Returns none if the cells of the coarsest level alone are over the budget.
+fn search(shape: any Shape, budget: Budget, levels: Levels) -> Covering? {
+  claim if result is some(covering) { covering.keeps_rules(shape, budget, levels) }
+  claim if result is none {
+    levels.coarsest > 0 and touched_count(shape, levels.coarsest) > budget
+  }
+
+  var draft = try Draft.of_coarsest(shape, budget, levels)
   while not draft.open.is_empty() {
-    invariant draft.finest_level == finest_level
+    invariant draft.levels == levels
     invariant draft.is_sound(shape) and draft.is_cover(shape) and draft.size() <= budget
     decreases draft.undecided()
 
@@ -192,36 +228,47 @@ fn is_needed(judged: Judged) -> Bool { judged.relation != :outside }
 data Candidate { cell: Cell, quarters: [Judged; 4], worth: F64 }
 
 // Between them, the settled and the open cells cover the shape.
-data Draft { finest_level: Level, settled: List<CoveredCell> = [], open: Heap<Candidate> = Heap() }
+data Draft { levels: Levels, settled: List<CoveredCell> = [], open: Heap<Candidate> = Heap() }
 
 fn Draft.size(self) -> Int { @settled.size + @open.size }
 
 // Walks the cells in the order of their numbers, and goes down only into those that the shape
 // touches. It gives up as soon as it's over the budget, since a level can have 10^18 cells.
-fn Draft.of_coarsest(
-  shape: any Shape,
-  budget: Budget,
-  coarsest_level: Level,
-  finest_level: Level,
-) -> Draft? {
-  proved require coarsest_level <= finest_level
-
+fn Draft.of_coarsest(shape: any Shape, budget: Budget, levels: Levels) -> Draft? {
   claim if result is some(draft) {
-    draft.finest_level == finest_level
+    draft.levels == levels
       and draft.is_sound(shape)
       and draft.is_cover(shape)
       and draft.size() <= budget
   }
 
-  var draft = Draft { finest_level }, cell = Cell.of_face(0)
+  claim if result is none {
+    levels.coarsest > 0 and touched_count(shape, levels.coarsest) > budget
+  }
+
+  var draft = Draft { levels }, cell = Cell.of_face(0)
   loop {
+    invariant draft.levels == levels and cell.level() <= levels.coarsest
+    invariant draft.is_sound(shape) and draft.size() <= budget
+    invariant draft.is_cover_below(shape, cell.first_id())
+    invariant draft.size() <= touched_below(shape, levels.coarsest, cell.first_id())
+    invariant if levels.coarsest == 0 { draft.size() <= cell.face() }
+    decreases (Cell.of_face(5).last_id() - cell.first_id(), max_level - cell.level())
+
     judged = judge(shape, cell)
-    if is_needed(judged) and cell.level() < coarsest_level and cell.children() is some(children) {
+    if is_needed(judged) and cell.level() < levels.coarsest and cell.children() is some(children) {
       cell = children[0]
     } else {
       draft.add(shape, judged)
+      proof ends_are_odd()
+      prove draft.is_cover_below(shape, cell.last_id() + 2)
+      proof a_touched_cell_counts(shape, levels.coarsest, cell)
       if draft.size() > budget { return none }
-      cell = cell.following() else return draft
+
+      proof the_walk_ends_with_a_cover(draft, shape)
+      next = cell.following() else return draft
+      proof faces_follow_in_order(cell, next)
+      cell = next
     }
   }
 }
@@ -231,7 +278,7 @@ fn Draft.decide_next(edit self, shape: any Shape, budget: Budget) {
   proved require @open.size > 0
   proved require @is_sound(shape) and @is_cover(shape) and @size() <= budget
 
-  claim @finest_level == old @finest_level
+  claim @levels == old @levels
   claim @is_sound(shape) and @is_cover(shape) and @size() <= budget
   claim @undecided() < (old self).undecided()
 
@@ -255,7 +302,7 @@ fn Draft.decide_next(edit self, shape: any Shape, budget: Budget) {
 fn Draft.add(edit self, shape: any Shape, judged: Judged) {
   proved require @is_sound(shape) and @accepts(shape, judged)
 
-  claim @finest_level == old @finest_level
+  claim @levels == old @levels
   claim @is_sound(shape) and @size() == (old self).size() + Int(is_needed(judged))
   claim @undecided() <= (old self).undecided() + id_count(judged.cell)
   claim every probe: Cell {
@@ -266,7 +313,11 @@ fn Draft.add(edit self, shape: any Shape, judged: Judged) {
   Judged { cell, relation } = judged
   if relation == :outside { return }
 
-  if relation == :partial and cell.level() < @finest_level and cell.children() is some(children) {
+  if relation == :partial and cell.level() < @levels.finest and cell.children() is some(children) {
+    prove every at in 0..4 { children[at].parent() == cell } by {
+      numbering.a_cell_is_the_parent_of_its_children(cell, at)
+    }
+
     [a, b, c, d] = children
     quarters = [judge(shape, a), judge(shape, b), judge(shape, c), judge(shape, d)]
     @open.push(Candidate { cell, quarters, worth: worth_of_splitting(cell, quarters) }, goes_first)

@@ -27,31 +27,56 @@ spec fn Draft.is_cover(self, shape: any Shape) -> Bool {
   }
 }
 
+// The same of the numbers below `end`, and nothing from there on is covered yet.
+spec fn Draft.is_cover_below(self, shape: any Shape, end: Int) -> Bool {
+  every finest: Cell {
+    @holders(finest) <= Int(finest.id < end)
+      and (if is_reached(shape, finest) and finest.id < end { @holders(finest) == 1 })
+  }
+}
+
+// How many cells of a level aren't judged to be outside the shape.
+spec fn touched_count(shape: any Shape, level: Level) -> Int {
+  touched_below(shape, level, Int.max_value())
+}
+
+// The same, of the cells that are numbered below `end`.
+spec fn touched_below(shape: any Shape, level: Level, end: Int) -> Int {
+  claim result >= 0
+
+  if end <= 0 {
+    0
+  } else {
+    touched_below(shape, level, end - 1) + Int(is_touched(shape, level, end - 1))
+  }
+}
+
+spec fn is_touched(shape: any Shape, level: Level, id: Int) -> Bool {
+  any cell: Cell {
+    cell.id == id and cell.level() == level and shape.relation_to(cell) != :outside
+  }
+}
+
 // All that the draft records about its cells is true.
 spec fn Draft.is_sound(self, shape: any Shape) -> Bool {
   (every covered in @settled {
-    is_judged(
-      shape,
-      @finest_level,
-      covered.cell,
-      if covered.is_inside { :inside } else { :partial },
-    )
-  }) and (every candidate in @open.items() { is_prepared(shape, @finest_level, candidate) })
+    is_judged(shape, @levels, covered.cell, if covered.is_inside { :inside } else { :partial })
+  }) and (every candidate in @open.items() { is_prepared(shape, @levels, candidate) })
 }
 
 spec fn Draft.accepts(self, shape: any Shape, judged: Judged) -> Bool {
-  is_judged(shape, @finest_level, judged.cell, judged.relation)
+  is_judged(shape, @levels, judged.cell, judged.relation)
 }
 
-spec fn is_judged(shape: any Shape, finest_level: Level, cell: Cell, relation: Relation) -> Bool {
-  cell.level() <= finest_level and shape.relation_to(cell) == relation
+spec fn is_judged(shape: any Shape, levels: Levels, cell: Cell, relation: Relation) -> Bool {
+  shape.relation_to(cell) == relation and (relation == :outside or levels.allow(shape, cell))
 }
 
-spec fn is_prepared(shape: any Shape, finest_level: Level, candidate: Candidate) -> Bool {
-  is_judged(shape, finest_level, candidate.cell, :partial)
+spec fn is_prepared(shape: any Shape, levels: Levels, candidate: Candidate) -> Bool {
+  is_judged(shape, levels, candidate.cell, :partial)
     and is_quartered(candidate)
     and every at in 0..4 {
-      is_judged(shape, finest_level, candidate.quarters[at].cell, candidate.quarters[at].relation)
+      is_judged(shape, levels, candidate.quarters[at].cell, candidate.quarters[at].relation)
     }
 }
 
@@ -60,8 +85,33 @@ spec fn is_quartered(candidate: Candidate) -> Bool {
   divides(candidate.cell, [quarters[0].cell, quarters[1].cell, quarters[2].cell, quarters[3].cell])
 }
 
-proof fn a_face_holds_its_cells(face: Face) {
-  claim every cell: Cell { Cell.of_face(face).contains(cell) == (cell.face() == face) }
+proof fn touched_cells_add_up(shape: any Shape, level: Level, low: Int, high: Int) {
+  require low <= high
+  decreases high - low
+
+  claim touched_below(shape, level, low) <= touched_below(shape, level, high)
+
+  if low < high { touched_cells_add_up(shape, level, low, high - 1) }
+}
+
+proof fn a_touched_cell_counts(shape: any Shape, level: Level, cell: Cell) {
+  spec own = Int(cell.level() == level and shape.relation_to(cell) != :outside)
+
+  claim touched_below(shape, level, cell.first_id()) + own
+    <= touched_below(shape, level, cell.last_id() + 2)
+    <= touched_count(shape, level)
+
+  touched_cells_add_up(shape, level, cell.first_id(), cell.id)
+  touched_cells_add_up(shape, level, cell.id + 1, cell.last_id() + 2)
+  touched_cells_add_up(shape, level, cell.last_id() + 2, Int.max_value())
+}
+
+proof fn the_walk_ends_with_a_cover(draft: Draft, shape: any Shape) {
+  claim if draft.is_cover_below(shape, Cell.of_face(5).last_id() + 2) { draft.is_cover(shape) }
+}
+
+proof fn faces_follow_in_order(cell: Cell, next: Cell) {
+  claim if cell.level() == 0 and next.first_id() > cell.last_id() { next.face() > cell.face() }
 }
 
 proof fn quarters_share_out(candidate: Candidate) {
