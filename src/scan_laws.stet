@@ -1,9 +1,12 @@
-// The law of scans, for each of the package's shapes. By itself, a generic law is only proved for a
-// sample type.
+// The laws of scans and lookups, for each of the package's shapes. By itself, a generic law is only
+// proved for a sample type.
 import ./bounding_box { BoundingBox }
 import ./cell { Cell }
 import ./circle { Circle }
-import ./covering { Budget, Covering, a_scan_finds_just_the_shape, times_found }
+import ./covering {
+  Budget, Covering, a_scan_finds_just_the_shape, lookups_find_just_the_shape, times_found,
+  times_looked_up,
+}
 import ./polygon { Polygon }
 import ./position { Position }
 import ./shape { cells_agree }
@@ -48,4 +51,43 @@ pub proof fn a_scan_finds_just_the_polygon(polygon: Polygon, search: Search) {
   a_scan_finds_just_the_shape(
     polygon, search.budget, search.finest_level, search.place, search.level,
   )
+}
+
+// `place` is filed at every level from `coarsest` to `finest`, and searched for at the same levels.
+pub data Lookup { budget: Budget, coarsest: Level, finest: Level, place: Position }
+
+pub proof fn lookups_find_just_the_circle(circle: Circle, lookup: Lookup) {
+  require cells_agree(circle, lookup.place)
+
+  spec is_in = circle.contains(lookup.place)
+
+  claim if Covering.between(circle, lookup.budget, lookup.coarsest, lookup.finest) returns found {
+    times_looked_up(found.cells, lookup.coarsest, lookup.finest, lookup.place, is_in) == Int(is_in)
+  }
+
+  lookups_find_just_the_shape(circle, lookup.budget, lookup.coarsest, lookup.finest, lookup.place)
+}
+
+pub proof fn lookups_find_just_the_box(box: BoundingBox, lookup: Lookup) {
+  require cells_agree(box, lookup.place)
+
+  spec is_in = box.contains(lookup.place)
+
+  claim if Covering.between(box, lookup.budget, lookup.coarsest, lookup.finest) returns found {
+    times_looked_up(found.cells, lookup.coarsest, lookup.finest, lookup.place, is_in) == Int(is_in)
+  }
+
+  lookups_find_just_the_shape(box, lookup.budget, lookup.coarsest, lookup.finest, lookup.place)
+}
+
+pub proof fn lookups_find_just_the_polygon(polygon: Polygon, lookup: Lookup) {
+  require cells_agree(polygon, lookup.place)
+
+  spec is_in = polygon.contains(lookup.place)
+
+  claim if Covering.between(polygon, lookup.budget, lookup.coarsest, lookup.finest) returns found {
+    times_looked_up(found.cells, lookup.coarsest, lookup.finest, lookup.place, is_in) == Int(is_in)
+  }
+
+  lookups_find_just_the_shape(polygon, lookup.budget, lookup.coarsest, lookup.finest, lookup.place)
 }
