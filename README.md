@@ -1,7 +1,7 @@
 # spherecells
 Cell numbers for keeping places in an ordinary sorted table. They work as well at the poles and the date line as anywhere else.
 
-The globe is projected onto the six faces of a cube, and each face is quartered again and again, from level 0 (a whole face) to level 29 (about 2 cm across). Store each place under its cell's number. To find the places in a circle, a box or a polygon, cover that shape with a few cells and scan their ranges of numbers.
+The globe is projected onto the six faces of a cube, and each face is quartered again and again, from level 0 (a whole face) to level 29 (about 2 cm across). Store each place under its cell's number. To find the places in a circle, a box or a polygon, cover that shape with a few cells and scan their ranges of numbers. If your store can't scan, see [Stores that can't scan a range](#stores-that-cant-scan-a-range).
 
 Add the package with `stet add DIR geo/spherecells`, where DIR is this folder.
 
@@ -67,6 +67,7 @@ demo/main.stet stores and searches a table of towns. Build it with `stet build d
 | `shape.relation_to(cell)` | `:inside`, `:outside` or `:partial`. It errs only toward `:partial`, and only within a micrometer of the border. |
 | `Covering.of(shape, budget, finest_level)` | At most `budget` cells that cover the shape. None is finer than `finest_level`, which is your table's level. |
 | `Covering(circle, budget, finest_level)` | The same, for a circle only |
+| `Covering.between(shape, budget, coarsest_level, finest_level)` | A covering with no cell coarser than `coarsest_level`. It fails with a `CoveringError`, as below. |
 | `covering.cells` | Each `cell` in the order of their numbers, with its mark `is_inside` |
 | `covering.ranges()` | The same as ranges of numbers, joined where they follow one another and are marked alike |
 
@@ -75,6 +76,63 @@ A `Level` is from 0 to 29, a `Face` is from 0 to 5, and a `Budget` is 6 or more.
 The globe is a sphere of the Earth's mean radius (`earth_radius`, 6,371,008.8 m), so distances can differ from the real Earth's by about half a percent. The projection and the Hilbert curve are those of Google's S2, and a cell's number is a quarter of its number there. A position that's right on an edge may get the cell on the other side of it from S2's.
 
 At level 29, and for a radius of a meter or more, a circle's covering has on average under 2.5 times its area with a budget of 6, about 1.4 times with 20, and 1.1 times with 100. In bench/main.stet on one machine, a position's cell took 70 ns, a circle's covering of 8 cells 9 µs, and one of a million cells 0.9 s and 45 MB. A covering of 8 cells took 200 µs for a box, and 80 µs for a triangle.
+
+## Stores that can't scan a range
+In a cache or a search index, file each place under its cells at a few levels. Then cover the shape with `Covering.between`, which keeps to those levels, and look up each cell by its exact number.
+
+```stet
+import geo/spherecells { Cell, Circle, Covering, Position, Shape }
+
+// Use the same levels to file and to search.
+const coarsest_level = 13
+const finest_level = 16
+
+data Place { name: Text, position: Position }
+
+type Index = Map<Int, List<Place>>
+
+fn file(edit index: Index, place: Place) {
+  for level in coarsest_level..=finest_level {
+    index.get_or_insert(Cell.at(place.position, level).id, []).push(place)
+  }
+}
+
+fn search(index: Index, shape: any Shape) -> List<Text> {
+  // This fails with `:over_budget` if the shape touches more than 500 cells of level 13.
+  covering = Covering.between(shape, budget: 500, coarsest_level, finest_level)
+
+  var names = List<Text>()
+  for covered in covering.cells {
+    places = index.get(covered.cell.id) else continue
+    for place in places {
+      if covered.is_inside or shape.contains(place.position) { names.push(place.name) }
+    }
+  }
+
+  names
+}
+
+fn main() {
+  var index: Index = Map()
+  file(edit index, Place { name: "Louvre", position: Position(48.8606, 2.3376) })
+
+  circle = Circle(Position(48.8566, 2.3522), 5000.0)
+  Console.print("Within 5 km: {search(index, circle)}")
+}
+```
+
+**File each place at every level from the coarsest to the finest.** A covering can have cells at any of them, so skipping one loses places, and the package can't tell. Both levels are from 0 to 29, and they may be equal, for an index that has only one.
+
+In place of a coarser cell come the cells within it, less any that are outside the shape. A cell that's inside the shape is split down to the coarsest level, and no further. Marks, order and ranges mean what they do in any covering. To leave the coarsest level out, call `Covering.of`, which gives the same covering as a level of 0 does, and can't fail.
+
+| `CoveringError` | When |
+|-|-|
+| `:levels_reversed(coarsest_level, finest_level)` | The coarsest level is finer than the finest |
+| `:over_budget(budget, coarsest_level)` | The shape touches more cells of the coarsest level than the budget |
+
+**The budget and the coarsest level limit how large a shape you can search.** The circle above touches 109 cells of level 13, 381 of level 14 and 5,644 of level 16, and twice the radius takes about four times as many. If asking fails with `:over_budget`, raise the budget, search a smaller shape, or file at coarser levels too.
+
+The search gives up as soon as it's over the budget, so a refusal's time and memory go by the budget, and not by the shape's size. A budget of `Int.max_value()` never refuses, so a large shape at a fine level can run out of memory. At level 23, that circle has 90 million cells, which took 4.5 s and 770 MB.
 
 ## Boxes
 A box's sides follow parallels and meridians, and it may be as thin as a line or a point. It runs eastward from its west side, so `BoundingBox(-20.0, 177.0, -16.0, -178.0)` crosses the date line. Longitudes wrap, but if east minus west is 360 or more, the box has every longitude, and its sides read back as -180 and 180. A box that reaches a pole contains that pole.
@@ -111,15 +169,19 @@ There's no limit on rings or corners. In bench/long_border.stet, making a border
 - A cell's center is a corner of each of its children. The center of a level 29 cell, which has none, is only tested.
 - A cell has four different neighbors at its level. Each shares an edge with it on the cube, and has it as a neighbor. That their corners meet on the ground is only tested.
 - For each of the three shapes, the search for a covering ends. The covering keeps to its budget and its finest level, and no two of its cells overlap.
+- A covering from `Covering.between` has no cell coarser than its coarsest level, and has a finer one only where `relation_to` calls that cell's parent partial. With a coarsest level of 0, it's the covering that `Covering.of` gives.
+- `Covering.between` fails with `:levels_reversed`, and both levels, just when the coarsest is finer than the finest. Otherwise it fails only if the cells of the coarsest level that `relation_to` doesn't call outside are more than the budget. The two numbers in `:over_budget` are only tested.
 - A covering leaves out only what's in a cell that `relation_to` calls outside, and marks just those of its cells that `relation_to` calls inside.
 - A covering's ranges are in order and don't overlap. Of the cells at its finest level or any finer one, they hold just those that the covering does, with the same marks.
-- `Cell.at`, `Cell.from_id`, `parent`, `ancestor`, `children`, `neighbors`, `Circle`, `BoundingBox`, a box's or a polygon's `contains`, each shape's `relation_to`, `Covering`, `Covering.of` and `ranges` never panic on arguments of the right types. That leaves out running out of memory, which a huge budget can do.
+- `Cell.at`, `Cell.from_id`, `parent`, `ancestor`, `children`, `neighbors`, `Circle`, `BoundingBox`, a box's or a polygon's `contains`, each shape's `relation_to`, `Covering`, `Covering.of`, `Covering.between` and `ranges` never panic on arguments of the right types. That leaves out running out of memory, which a huge budget can do.
 
 ### Proved from one assumption
 The assumption is that `relation_to` never calls one of a place's cells outside if the shape `contains` the place, or inside if it doesn't. That's `cells_agree` in src/shape.stet, and **it's only tested.** For any circle, box or polygon and any place that it's true of, with the place stored at the covering's `finest_level` or a finer one, src/covering_laws.stet and src/scan_laws.stet prove these:
 - If the shape contains the place, its cell is in one of the covering's cells.
 - If its cell is in one that's marked as inside, the shape contains it.
-- A scan like the example's finds it exactly once if it's in the shape, and otherwise doesn't find it.
+- A scan like the first example's finds it exactly once if it's in the shape, and otherwise doesn't find it.
+
+From the same assumption, they prove that lookups like the second example's find a place exactly once if it's in the shape, and otherwise don't find it. That's for a place that's filed at every level from the covering's coarsest to its finest.
 
 ## What's only tested
 The prover can't follow sines and cosines. So that part of the geometry is tested against separate, plain formulas, most of all at the poles, the date line, the cube's folds and the shape's border.
@@ -130,7 +192,8 @@ The prover can't follow sines and cosines. So that part of the geometry is teste
 - That a border of 100,000 corners takes under 10 seconds, in test/long_border.sh.
 - That distances are right, and so is `circle.contains`. That a longitude wraps without rounding, so that a place on the date line has one cell however it's written.
 - That stored numbers keep matching. tests/stored_keys.tests pins those of 38 places on edges and of every place at whole degrees, and pins 1,296 crossings of edges to the last bit. The numbers match S2's at nine other places.
-- How closely a covering fits, and that it never splits a cell that's inside a circle.
+- How closely a covering fits, and that one with no coarsest level never splits a cell that's really inside a circle.
+- That with no limit on the budget, every cell on the border is split down to the finest level. tests/lookups.tests checks that against a plain model, and searches real indexes for all three shapes.
 
 The compiler is what refuses a call to `Covering` with no level. test/level_is_required.sh tries one, and fails if it builds.
 
