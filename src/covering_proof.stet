@@ -103,6 +103,8 @@ proof fn a_touched_cell_counts(shape: any Shape, level: Level, cell: Cell) {
 
   touched_cells_add_up(shape, level, cell.first_id(), cell.id)
   touched_cells_add_up(shape, level, cell.id + 1, cell.last_id() + 2)
+
+  // The cells after this one can only add to the count.
   touched_cells_add_up(shape, level, cell.last_id() + 2, Int.max_value())
 }
 
