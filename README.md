@@ -198,6 +198,6 @@ The prover can't follow sines and cosines. So that part of the geometry is teste
 The compiler is what refuses a call to `Covering` with no level. test/level_is_required.sh tries one, and fails if it builds.
 
 ## What's checked at run time
-A position's degrees are checked to be in range once they've been wrapped or worked out, in `Position`, `center` and `corners`. What's proved of those three calls is about the ones that return. Only a bug could make the check fail, and tests try the inputs at their limits. Even so, a program that says `must not panic` can't be released if it makes those calls.
+A position's degrees are checked to be in range once they've been wrapped or worked out, in `Position`, `center` and `corners`. What's proved of those three calls is about the ones that return. Only a bug could make the check fail, and tests try the inputs at their limits. Even so, a program that says `must not panic` can't be released if it makes those calls. Nor can one that makes a covering, since that check finds the search's calls of `panic`, though they're proved never to be reached.
 
 Making a polygon isn't proved never to panic either. Its indexes are checked as it runs.
