@@ -160,28 +160,33 @@ There's no limit on rings or corners. In bench/long_border.stet, making a border
 
 ## What's proved
 - `Position` and `Circle` refuse just the numbers that the table above says. A position keeps its latitude, and away from the poles it keeps a longitude that needn't wrap. A pole's longitude is 0, and equal positions are the same to the bit, so they have the same cells.
-- `BoundingBox` refuses just the numbers that the table says. It keeps its latitudes, and longitudes that needn't wrap, and it runs from -180 to 180 if it's 360 wide or more. It contains just the places between the sides that it has kept, and a pole that it reaches. Wrapping its longitudes is only tested.
-- Once a polygon's corners and a place are rounded, to about a nanometer, the side of an edge that the place is on is worked out exactly. A place that's on the edge is given to just one side, whichever way the edge runs. Whether an edge lies between two places doesn't depend on which way it runs either. What a polygon makes of those answers is only tested.
-- The form that a circle's `relation_to` judges by is always the one worked out from its own center and radius. That it's worked out correctly is only tested.
-- A position has exactly one cell at each level, and its parent is the position's cell at the level above.
-- A position's unit vector passes within the edges of the level 29 cell that `Cell.at` gives it, give or take a tenth of a micrometer on the ground. Turning degrees into a unit vector, and corners back into degrees, is only tested.
-- Each square of each face's grid has one number. A cell's range holds the numbers of just the squares inside it, and its four children divide it between them.
+- `BoundingBox` refuses just the numbers that the table says. It keeps its latitudes, and its longitudes if neither needs to wrap, and it runs from -180 to 180 if it's 360 wide or more. It contains just the places between its sides, and a pole that it reaches. Wrapping its longitudes is only tested.
+- Of a polygon's geometry, only the arithmetic for a single arc is proved, on points that are rounded to about a nanometer. A place is on just one side of the arc, even if it's right on it. Neither that side, nor whether the arc lies between two places, depends on which way the arc runs. **Which places a polygon contains is only tested,** and so is how polygons share a border.
+- A circle's `relation_to` goes by figures that come from that circle's own center and radius. That its answers are right is only tested.
+- A position has exactly one cell at each level, and that cell's parent is the position's cell at the level above.
+- A position is within the edges of the level 29 cell that `Cell.at` gives it, give or take a tenth of a micrometer. That's proved of its direction from the globe's center. Turning degrees into that direction, and corners back into degrees, is only tested.
+- Each cell has one number. A cell's range holds the numbers of just itself and the cells inside it, and its four children divide it between them.
 - A cell's center is a corner of each of its children. The center of a level 29 cell, which has none, is only tested.
 - A cell has four different neighbors at its level. Each shares an edge with it on the cube, and has it as a neighbor. That their corners meet on the ground is only tested.
-- For each of the three shapes, the search for a covering ends. The covering keeps to its budget and its finest level, and no two of its cells overlap.
+- `Cell.at`, `Cell.from_id`, `parent`, `ancestor`, `children`, `neighbors`, `Circle`, `BoundingBox`, a box's or a polygon's `contains`, each shape's `relation_to`, `Covering`, `Covering.of`, `Covering.between` and `ranges` never panic on arguments of the right types. That leaves out running out of memory, which a huge budget can do.
+
+These hold of a covering of a circle, a box or a polygon. They take the shape's `relation_to` at its word, and the next section says what follows for places.
+- The search for a covering ends. The covering keeps to its budget and its finest level, and no two of its cells overlap.
 - A covering from `Covering.between` has no cell coarser than its coarsest level, and has a finer one only where `relation_to` calls that cell's parent partial. With a coarsest level of 0, it's the covering that `Covering.of` gives.
 - `Covering.between` fails with `:levels_reversed`, and both levels, just when the coarsest is finer than the finest. Otherwise it fails only if the cells of the coarsest level that `relation_to` doesn't call outside are more than the budget. The two numbers in `:over_budget` are only tested.
 - A covering leaves out only what's in a cell that `relation_to` calls outside, and marks just those of its cells that `relation_to` calls inside.
-- A covering's ranges are in order and don't overlap. Of the cells at its finest level or any finer one, they hold just those that the covering does, with the same marks.
-- `Cell.at`, `Cell.from_id`, `parent`, `ancestor`, `children`, `neighbors`, `Circle`, `BoundingBox`, a box's or a polygon's `contains`, each shape's `relation_to`, `Covering`, `Covering.of`, `Covering.between` and `ranges` never panic on arguments of the right types. That leaves out running out of memory, which a huge budget can do.
+- A covering's ranges are in order and don't overlap. A cell at its finest level, or a finer one, has its number in a range just if it's in one of the covering's cells, and the two have the same mark.
 
 ### Proved from one assumption
-The assumption is that `relation_to` never calls one of a place's cells outside if the shape `contains` the place, or inside if it doesn't. That's `cells_agree` in src/shape.stet, and **it's only tested.** For any circle, box or polygon and any place that it's true of, with the place stored at the covering's `finest_level` or a finer one, src/covering_laws.stet and src/scan_laws.stet prove these:
+The assumption is that `relation_to` never calls one of a place's cells outside if the shape `contains` the place, or inside if it doesn't. That's `cells_agree` in src/shape.stet, and **it's only tested.** From it, src/covering_laws.stet and src/scan_laws.stet prove the rules below, for circles, boxes and polygons.
+
+With a covering from `Covering.of` or `Covering`, and a place that's stored at its `finest_level` or a finer one:
 - If the shape contains the place, its cell is in one of the covering's cells.
 - If its cell is in one that's marked as inside, the shape contains it.
 - A scan like the first example's finds it exactly once if it's in the shape, and otherwise doesn't find it.
 
-From the same assumption, they prove that lookups like the second example's find a place exactly once if it's in the shape, and otherwise don't find it. That's for a place that's filed at every level from the covering's coarsest to its finest.
+With a covering from `Covering.between`, and a place that's filed at every level from its coarsest to its finest:
+- Lookups like the second example's find the place exactly once if it's in the shape, and otherwise don't find it.
 
 ## What's only tested
 The prover can't follow sines and cosines. So that part of the geometry is tested against separate, plain formulas, most of all at the poles, the date line, the cube's folds and the shape's border.
