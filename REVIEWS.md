@@ -27,3 +27,30 @@ All of it went through a built caller, which isn't committed.
 - Both of README.md's examples, from another project, and the counts of the ticket's cases 1 to 5.
 - Reversed levels, budgets that just fit a coarsest level or are one short, and lines, points and hemispheres with a budget of 200,000.
 - The time to make, cover and ask about 20 kinds of border, with up to 100,000 corners.
+
+## 2027-01-07, a second review, at 86720d6
+One more bug was found, and it's in speed too. No wrong answer or panic was seen. The code hasn't changed since the review above, so its bug still stands.
+
+### Bugs
+**1. Asking a polygon about places far from it can take minutes.**
+- Input: the cog of bench/long_border.stet, unchanged, which is 8 degrees across and lies in France. Call `contains` for the 1,036,800 places of a quarter-degree grid of the world: (-89.875 + i / 4, -179.875 + j / 4), for i from 0 to 719 and j from 0 to 1,439.
+- Right answer: the answers in seconds, since all but about a thousand of those places are nowhere near it. The ticket on polygons (f15b693) says that a border of 100,000 corners must be practical. README.md gives 4 s for this cog with 90,601 places, and doesn't say that the time depends on where they are.
+- What it did: the calls took 372 s on an idle machine, where the bench's wavy ring took 14 s. A cog of 10,000 corners took 49 s. The bench's own grid of 90,601 places took 2.7 s over the cog, and 53 s when it was moved to Australia, to start at (-38, 144).
+- Near places can be slow too, depending on where each ring starts. Take 14,285 strips, with x = k / 14,285 for k from 0, and d = 0.5 / 14,285. Strip k is (45, x), (45, x + d / 2), (45, x + d), (46, x + d), (46, x + 2d / 3), (46, x + d / 3), (46, x). The 90,601 places (45.05 + 0.003i, 0.05 + 0.003j), for i and j from 0 to 300, took 46 s. With each ring started at its third corner, they took 0.7 s.
+- A scan only asks about places in its covering, so far places mostly hurt a caller that uses `contains` by itself. Borders like a coast were much quicker, at about 40 µs for a far place.
+
+### For the owner to decide
+Each of these follows README.md or NOTES.md, and could still hurt a user.
+- **A ring whose last corner repeats the first only to within rounding is refused now and then.** The ring (-1.83 + 5 sin t, 102.63 + 5 cos t), with t = 2πk / 64 for k from 0 to 64, fails with `:edges_touch`, since its last latitude comes out as -1.8300000000000014. Of 5,000 such rings at random centers, 38 were refused, so a caller's own tests would likely miss it.
+- **A mask of the whole world with a hole in it is turned inside out, with no failure.** The rings (-85, -179.9), (85, -179.9), (85, 179.9), (-85, 179.9) and (48, 2), (49, 2), (49, 3), (48, 3) contain (48.5, 2.5) and not (0, 0). Edges take the shorter way, so the first ring is a sliver at the date line.
+- **A hole whose corner lies on an edge of its outline is refused,** though map tools count that as valid. The rings (0, 0), (0, 4), (4, 4), (4, 0) and (0, 2), (1, 1), (1, 3) fail with `:edges_touch`.
+
+### What was tried
+All of it went through callers in other projects, which aren't committed.
+- 2,500 polygons of up to 22 rings, drawn on a grid so that rings can nest and share corners, against exact arithmetic at 550,000 places. Shuffling, reversing and restarting the rings, and repeating corners, changed no answer and no covering. With one bad ring added, each failure named two edges that do cross or touch.
+- 190,000 borders of circles, boxes and polygons that were built to clear a cell by 1.05 micrometers, or to cut it by 0.05. `relation_to` called just the second kind partial.
+- The numbers of 200,000 places against a separate program with S2's formulas, and 20,000 longitudes of up to 1e308. `Cell.from_id` on 49,000 numbers, good and bad, and each good one's center, corners and printed form.
+- README.md's figures for how closely a circle's covering fits, on 3,000 random circles, and its counts of cells at levels 13, 14 and 16. Refusals at level 29 were quick, even for the whole globe.
+- A caller's own `Shape`, a table that mixes levels 14 to 29, six tasks that share a polygon, and a walk by `neighbors` that reached all 393,216 cells of level 8.
+- Places on edges got the same cells in a constant, a development build, a plain build and a release. No other processor was tried.
+- The time to make, cover and ask about 15 borders of up to a million corners, with places within them, around them, all over the globe and on its far side.
