@@ -24,7 +24,7 @@ pub fn manhattan() -> List<List<Position>> {
   [positions(outline), positions(park), positions(island)]
 }
 
-fn positions(corners: [(F64, F64)]) -> List<Position> {
+pub fn positions(corners: [(F64, F64)]) -> List<Position> {
   corners.map(((latitude, longitude)) => position_of(latitude, longitude))
 }
 
