@@ -2,7 +2,7 @@
 // edge at once.
 import random
 
-import ../tests/drawings { Sheet, tidy_scribble }
+import ../tests/drawings { Sheet, blurred, tidy_scribble }
 import ./samples { Descent, jittered }
 import ./shape { cells_agree }
 
@@ -26,4 +26,11 @@ test "so they do at the corners and along the edges of any polygon" (sheet: Shee
       for near in jittered(place) { expect cells_agree(polygon, near) }
     }
   }
+}
+
+test "and where corners are a rounding error apart" (descent: Descent, seed: u64) {
+  var rng = random.new(seed)
+  rings = blurred([descent.cell().corners()[..3].list()], edit rng)
+  polygon = Polygon(rings)
+  for place in rings[0].flat_map(jittered) { expect cells_agree(polygon, place) }
 }

@@ -1,6 +1,7 @@
 // A plain model of a polygon. It's drawn with whole numbers on a flat sheet that touches the globe.
 // Seen from the globe's center, the sheet's straight lines are great circles, so flat geometry has
 // the exact answers.
+import math { tau }
 import random
 import spherecells { Position, earth_radius }
 
@@ -42,6 +43,18 @@ pub fn tidy_scribble(edit rng: random.Rng) -> List<List<Dot>> {
     drawing = scribble(edit rng)
     if is_tidy(drawing) { return drawing }
   }
+}
+
+// Gives most corners a second one, in any direction and up to a tenth of a micrometer away. A ring
+// may go back and forth between the two.
+pub fn blurred(rings: [List<Position>], edit rng: random.Rng) -> List<List<Position>> {
+  rings.map(corners => corners.flat_map(corner => {
+    meters = F64(1e-7).ldexp(-rng.below(8))
+    pair = [corner, plain.travel(corner, tau * rng.float(), meters)]
+    first = rng.below(2)
+    count = [1, 2, 2, 2, 3, 4][rng.below(6)]
+    if count == 1 { [corner].list() } else { List.filled_by(count, at => pair[(first + at) % 2]) }
+  }))
 }
 
 pub fn lines(drawing: [List<Dot>]) -> List<(Dot, Dot)> {

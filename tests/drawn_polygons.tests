@@ -5,6 +5,7 @@ import spherecells { Edge, Polygon, Position }
 import ../src/samples { jittered }
 import ./drawings { Dot, Sheet, do_cross, do_touch, scribble, tidy_scribble }
 import ./plain
+import ./zones { shuffled }
 
 fn line_of(drawing: [List<Dot>], edge: Edge) -> (Dot, Dot) {
   (drawing[edge.from.ring][edge.from.index], drawing[edge.to.ring][edge.to.index])
@@ -61,14 +62,7 @@ fn half_steps(sheet: Sheet, reach: Int) -> List<Position> {
 test "how a polygon is written changes no answer, even on its border" (sheet: Sheet, seed: u64) {
   var rng = random.new(seed)
   rings = sheet.rings(tidy_scribble(edit rng))
-  var shuffled = rings.map(corners => {
-    start = rng.below(corners.size)
-    turned = corners[start..] + corners[..start]
-    if rng.below(2) == 0 { turned } else { turned.reversed() }
-  })
-
-  rng.shuffle(edit shuffled)
-  (one, other) = (Polygon(rings), Polygon(shuffled))
+  (one, other) = (Polygon(rings), Polygon(shuffled(rings, edit rng)))
   for place in half_steps(sheet, 6) { expect one.contains(place) == other.contains(place) }
 }
 

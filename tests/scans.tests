@@ -2,7 +2,7 @@
 import random
 import spherecells { BoundingBox, Budget, Cell, Circle, Covering, Level, Polygon, Position, Shape }
 
-import ./drawings { Sheet, tidy_scribble }
+import ./drawings { Sheet, blurred, tidy_scribble }
 import ./zones { octants }
 
 // `number` is the place's index in the list that the table was made from.
@@ -53,7 +53,10 @@ test "a scan finds each place in a shape once, and no other" (
   (south, north) = (min(a.latitude, b.latitude), max(a.latitude, b.latitude))
   expect_just_the_shape(Circle(a, a.distance_to(b)), places, level)
   expect_just_the_shape(BoundingBox(south, a.longitude, north, b.longitude), places, level)
-  expect_just_the_shape(Polygon(sheet.rings(tidy_scribble(edit rng))), places, level)
+
+  rings = sheet.rings(tidy_scribble(edit rng))
+  expect_just_the_shape(Polygon(rings), places, level)
+  expect_just_the_shape(Polygon(blurred(rings, edit rng)), places, level)
 }
 
 test "scans of eight triangles find every place at whole degrees once in all" {

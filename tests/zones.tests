@@ -1,4 +1,5 @@
 // The polygons that several files of tests share.
+import random
 import spherecells { Polygon, Position }
 
 import ../src/samples { position_of }
@@ -31,6 +32,18 @@ pub fn positions(corners: [(F64, F64)]) -> List<Position> {
 // The same rings in the opposite order, each reversed and with its first corner again at its end.
 pub fn rewritten(rings: [List<Position>]) -> List<List<Position>> {
   rings.reversed().map(corners => [corners[0]].list() + corners.reversed())
+}
+
+// The same rings in any order, each starting at any corner and running either way.
+pub fn shuffled(rings: [List<Position>], edit rng: random.Rng) -> List<List<Position>> {
+  var written = rings.map(corners => {
+    start = rng.below(corners.size)
+    turned = corners[start..] + corners[..start]
+    if rng.below(2) == 0 { turned } else { turned.reversed() }
+  })
+
+  rng.shuffle(edit written)
+  written
 }
 
 // Eight triangles that divide the globe.
