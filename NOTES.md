@@ -1,8 +1,7 @@
 # Notes
 
 ## Open questions
-- What if a shape touches more cells of the coarsest level than the budget allows? The ticket doesn't say, and no covering could keep rules 4, 5 and 14 at once. So asking fails with `:over_budget`, which gives the budget and that level. Would you rather have the budget give way?
-- Is a call of its own right for the coarsest level? It's given to `Covering.between`, and left out by calling `Covering.of` or `Covering`. If those two could fail, a caller that lists its failures would stop building, against rule 13.
+- Should two close corners count as exactly one, even where that would break rule 11? I kept rule 11, so each edge runs between the corners that were given. That only shows on an edge of over about 168 degrees, whose middle moves by more than a micrometer when its ends move by a tenth. Beside such an edge, the answers are those of the ring with the corner that it ends at, and may not be those of the ring with the other one.
 
 ## Rules that must always hold
 1. A position has exactly one cell at each level, however it's written, and that cell is inside its cell at the level above.
@@ -31,7 +30,8 @@
 - A coarsest level that's finer than the finest is refused as that, whatever the budget.
 - A larger budget fits closer on average, but not always. At worst, one more cell has been seen to add a fifth to a covering's area.
 - A box's east minus west is rounded as any float is, so a box from 0.2 to 360.2 takes in every longitude. One from 180 to -180 is just the date line.
-- A polygon is refused if a corner is within 0.64 micrometers of an edge that doesn't end there. So are rings that share an edge, a ring that doubles back, and an edge that's shorter than that. Corners that only rounding tells apart, by a nanometer or so, may count as one.
+- A polygon is refused if a corner is within 0.64 micrometers of an edge that doesn't end there. So are rings that share an edge, a ring that doubles back, and an edge that's shorter than that, unless it joins two close corners as README.md allows. Corners that only rounding tells apart, by a nanometer or so, may count as one.
+- So an area that's cut at the date line is refused, and so is a hole with a corner in the middle of its outline's edge.
 - An edge is refused if its ends are within a meter of opposite.
 - Two rings may pass through each other at corners that both list.
 - A polygon with several faults is refused for one of them. Rings and corners are counted from 0, as they were given, repeats included.

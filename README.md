@@ -140,6 +140,8 @@ A box's sides follow parallels and meridians, and it may be as thin as a line or
 ## Polygons
 An edge is the shorter arc of a great circle, and a ring's last corner joins its first. A corner that's repeated at once, or a last one that repeats the first, counts once. A ring encloses the smaller of its two sides, whichever way it runs, and may cross the date line or go around or through a pole. A place is in the polygon if an odd number of rings enclose it, so a ring inside another is a hole, and one beside it is an island.
 
+Two corners that follow one another may be **within a tenth of a micrometer,** so a ring needn't close exactly. They count as one of the three corners that a ring needs, and another ring may meet it at either. Each edge still runs between the corners that you gave. Three different corners that close in a row are refused as edges that touch, and so are two that are from 0.12 to 0.64 micrometers apart.
+
 **A long edge bends away from a parallel,** toward the nearer pole. The edge from (40, -60) to (40, 60) reaches latitude 59. So the polygon with the corners of the box (40, -60, 60, 60) contains (65, 0) and not (45, 0), which is the opposite of the box. Use a box for a map's view, and add corners along a border that should follow a parallel.
 
 A place right on an edge or a corner may be in or out. But where polygons divide an area between them, listing the same corners along each shared border, each place within the area is in exactly one.

@@ -34,21 +34,6 @@ pub fn Arc.crosses(self, other: Arc) -> Bool {
     and side(other.from, other.to, @to) == -turn
 }
 
-// Says whether two arcs meet, or come within the margin, other than by crossing or by sharing one
-// end.
-pub fn Arc.touches(self, other: Arc) -> Bool {
-  (@has_end(other.from) and @has_end(other.to))
-    or @grazes_an_end(other)
-    or other.grazes_an_end(self)
-}
-
-fn Arc.has_end(self, end: Point) -> Bool { end == @from or end == @to }
-
-fn Arc.grazes_an_end(self, other: Arc) -> Bool {
-  (@is_near(other.start) and not @has_end(other.from))
-    or (@is_near(other.end) and not @has_end(other.to))
-}
-
 // Says whether the arc lies across the way from one place to another. The places are nudged, so
 // neither is on the arc, and the way between them misses its ends.
 pub fn Arc.separates(self, one: Point, other: Point) -> Bool {

@@ -6,9 +6,10 @@ import ./arc { Arc }
 import ./arc_tree { ArcTree }
 import ./block { Block }
 import ./cell { Cell }
+import ./link { Link }
 import ./outline { Outline }
 import ./point { Point }
-import ./polygon_error { Edge, PolygonError }
+import ./polygon_error { PolygonError }
 import ./position { Position }
 import ./projection
 import ./ring { Ring, whole_arc }
@@ -34,9 +35,17 @@ pub fn Polygon.new(rings: [List<Position>]) -> Polygon fails PolygonError {
   var checked = List<Ring>()
   for number, positions in rings { checked.push(Ring(number, positions)) }
 
-  arcs = checked.flat_map(ring => ring.arcs)
+  links = checked.flat_map(ring => ring.links)
+  arcs = links.map(link => link.arc) + checked.flat_map(ring => ring.bridges())
   border = ArcTree(arcs)
-  check_apart(arcs, checked.flat_map(ring => ring.edges), border)
+  for number, link in links {
+    // The bridges come last. They're so short that whatever meets one touches a link.
+    clash = border.search(
+      Block.around([link.arc], link.arc),
+      (later, _) => number < later < links.size and do_clash(link, links[later]),
+    )
+    if clash is some(later) { fail fault_between(link, links[later]) }
+  }
 
   var anchors = List<Anchor>()
   for cell in anchor_cells(arcs) {
@@ -63,29 +72,17 @@ fn anchor_cells(arcs: [Arc]) -> List<Cell> {
 
 // Edges that only touch are refused too, since rounding could have made them cross. Then a ring's
 // sides, or two polygons' shares of an area, wouldn't be what they seem.
-fn check_apart(arcs: [Arc], edges: [Edge], border: ArcTree) fails PolygonError {
-  for number, arc in arcs {
-    clash = border.search(Block.around([arc], arc), (later, other) => {
-      if later <= number { return false }
-
-      // Arcs may share an end, but only if it's a corner of both edges.
-      meet_midway =
-        arc.from == other.from and (is_second_half(edges, number) or is_second_half(edges, later))
-      meet_midway or arc.touches(other) or arc.crosses(other)
-    })
-
-    if clash is some(later) { fail fault_between(edges[number], edges[later]) }
-  }
+fn do_clash(one: Link, other: Link) -> Bool {
+  one.edge != other.edge and (one.touches(other) or one.crosses(other))
 }
 
-fn is_second_half(edges: [Edge], at: Int) -> Bool { at > 0 and edges[at] == edges[at - 1] }
-
-fn fault_between(one: Edge, other: Edge) -> PolygonError {
-  (a, b) = (whole_arc(one), whole_arc(other))
+fn fault_between(one: Link, other: Link) -> PolygonError {
+  a = Link { ..one, arc: whole_arc(one.edge) }
+  b = Link { ..other, arc: whole_arc(other.edge) }
   if a.crosses(b) and not a.touches(b) {
-    :edges_cross(one, other)
+    :edges_cross(one.edge, other.edge)
   } else {
-    :edges_touch(one, other)
+    :edges_touch(one.edge, other.edge)
   }
 }
 

@@ -3,6 +3,7 @@ import math { tau }
 import vectors { Vec3, vec3 }
 
 import ./arc { Arc }
+import ./link { Joint, Link }
 import ./point { Point, side, side_when_nudged }
 import ./polygon_error { Corner, Edge, PolygonError }
 import ./position { Position, direction_of, earth_radius }
@@ -17,35 +18,76 @@ const nearest_to_half = 1e-6
 // 29 degrees. Rounding its ends would move it ever more, up to millimeters.
 const nearly_opposite = 0.5
 
-// Each arc starts where the one before it ends. It's the edge that has the same index, or half of
-// that.
-pub type Ring { number: Int, pub readonly arcs: List<Arc>, pub readonly edges: List<Edge> }
+// In meters. Corners this close in a row make one joint. That's a tenth of a micrometer, and what
+// rounding can add to it.
+const widest_joint = 0.12e-6
+
+// Each link starts at the joint where the one before it ends. Neither of a joint's corners is
+// dropped, since a polygon next to this one may list just one of them, and their edges have to
+// match.
+pub type Ring { number: Int, pub readonly links: List<Link> }
 
 pub fn Ring.new(number: Int, positions: [Position]) -> Ring fails PolygonError {
-  listed = listed_edges(number, positions)
-  if listed.size < 3 { fail :too_few_corners(number) }
+  edges = listed_edges(number, positions)
+  arcs = edges.map(whole_arc)
+  between_joints = List.filled_by(arcs.size, at => at).filter(at => not is_in_a_joint(arcs[at]))
+  if between_joints.size < 3 { fail :too_few_corners(number) }
 
-  var arcs = List<Arc>(), edges = List<Edge>(), seen = Map<Point, Corner>()
-  for edge in listed {
-    arc = whole_arc(edge)
-    if seen.get(arc.from) is some(first) { fail :comes_back(first, edge.from) }
-    seen[arc.from] = edge.from
+  var links = List<Link>(), seen = Map<Point, Corner>()
+  var start = joint_after(edges, arcs, between_joints[between_joints.size - 1])
+  for at in between_joints {
+    (edge, arc, end) = (edges[at], arcs[at], joint_after(edges, arcs, at))
+    for point in [start.one, start.other] {
+      first = seen.get_or_insert(point, edge.from)
+      if first != edge.from { fail :comes_back(first, edge.from) }
+    }
 
     from_opposite = (arc.start + arc.end).length()
     if from_opposite * earth_radius < nearest_to_opposite { fail :opposite_points(edge) }
 
+    link = Link { edge, joints: [start, end], arc }
     if from_opposite < nearly_opposite {
       middle = Point.toward(half_way(edge.from.position, edge.to.position))
-      arcs.extend([Arc(arc.from, middle), Arc(middle, arc.to)])
-      edges.extend([edge, edge])
+      links.push(Link { ..link, arc: Arc(arc.from, middle) })
+      links.push(Link { ..link, arc: Arc(middle, arc.to) })
     } else {
-      arcs.push(arc)
-      edges.push(edge)
+      links.push(link)
     }
+
+    start = end
   }
 
-  Ring { number, arcs, edges }
+  Ring { number, links }
 }
+
+fn is_in_a_joint(arc: Arc) -> Bool {
+  (arc.end - arc.start).length() * earth_radius <= widest_joint
+}
+
+// A third corner is refused, since a row of them could lead anywhere without being checked.
+fn joint_after(edges: [Edge], arcs: [Arc], at: Int) -> Joint fails PolygonError {
+  var next = (at + 1) % arcs.size
+  one = arcs[at].to
+  joint = Joint { one, other: if is_in_a_joint(arcs[next]) { arcs[next].to } else { one } }
+  while is_in_a_joint(arcs[next]) {
+    if not joint.has(arcs[next].to) { fail :edges_touch(edges[at], edges[next]) }
+    next = (next + 1) % arcs.size
+  }
+
+  joint
+}
+
+// Returns the arcs within joints, which close the gaps between the links.
+pub fn Ring.bridges(self) -> List<Arc> {
+  var bridges = List<Arc>()
+  for at, link in @links {
+    if link.arc.to != @start_after(at) { bridges.push(Arc(link.arc.to, @start_after(at))) }
+  }
+
+  bridges
+}
+
+fn Ring.start_after(self, at: Int) -> Point { @links[(at + 1) % @links.size].arc.from }
 
 // There's no edge to a corner that's repeated at once, or from a last one that repeats the first.
 fn listed_edges(ring: Int, positions: [Position]) -> List<Edge> {
@@ -86,20 +128,37 @@ fn of_half_the_gap(from: F64, to: F64) -> (F64, F64) {
 // Says whether a place, once it's nudged, is on the ring's smaller side. The ring mustn't cross or
 // touch itself.
 pub fn Ring.encloses(self, place: Point) -> Bool fails PolygonError {
+  // A ring may make a tiny loop at a joint, which would spoil the sum of its turns. So this judges
+  // the ring that goes straight from each link's start to the next one's, and then the slivers
+  // between the two rings.
+  arcs = List.filled_by(@links.size, at => Arc(@links[at].arc.from, @start_after(at)))
+
   // The area on the left is half the globe, less however much the ring turns left in all.
-  turning = @turning()
+  turning = turning_of(arcs)
   if turning.abs() <= nearest_to_half * tau { fail :half_the_globe(@number) }
 
-  (before, after) = (@arcs[0], @arcs[1])
-  is_corner_enclosed = is_left_at_corner(before, after) == (turning > 0.0)
-  is_corner_enclosed != (@arcs.count(arc => arc.separates(after.from, place)) % 2 == 1)
+  (before, after) = (arcs[0], arcs[1])
+  var is_enclosed = is_left_at_corner(before, after) == (turning > 0.0)
+  for at, arc in arcs {
+    is_in_sliver = is_in_triangle(arc.from, @links[at].arc.to, arc.to, place)
+    if arc.separates(after.from, place) != is_in_sliver { is_enclosed = not is_enclosed }
+  }
+
+  is_enclosed
+}
+
+// The place is nudged, so a flat triangle never has it.
+fn is_in_triangle(a: Point, b: Point, c: Point, place: Point) -> Bool {
+  turn = side(a, b, c)
+  turn != 0
+    and [(a, b), (b, c), (c, a)].all(((from, to)) => side_when_nudged(from, to, place) == turn)
 }
 
 // In radians, to the left.
-fn Ring.turning(self) -> F64 {
+fn turning_of(arcs: [Arc]) -> F64 {
   var total = 0.0
-  for at, before in @arcs {
-    after = @arcs[(at + 1) % @arcs.size]
+  for at, before in arcs {
+    after = arcs[(at + 1) % arcs.size]
     total += before.normal.cross(after.normal)
       .dot(after.start)
       .atan2(before.normal.dot(after.normal))
