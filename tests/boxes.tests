@@ -48,6 +48,16 @@ test "a box may be a line or a point" {
   expect not box.contains(Position(5.0, each(179.999, -179.999, 0.0)))
 }
 
+test "a box from 350.1 to -9.9 is a line, though they wrap to different floats" {
+  line = BoundingBox(0.0, 350.1, 1.0, -9.9)
+  expect line.contains(Position(0.5, -9.9)) and line.contains(Position(0.5, 350.1))
+  expect not line.contains(Position(0.5, 100.0)) and not line.contains(Position(0.5, -9.89))
+  expect BoundingBox(0.0, -9.9, 1.0, 350.1).contains(Position(0.5, 100.0))
+
+  wide = BoundingBox(0.0, 350.2, 1.0, -9.9)
+  expect wide.contains(Position(0.5, 100.0)) and not wide.contains(Position(0.5, -9.85))
+}
+
 test "a box that reaches a pole has it, whatever its longitudes" {
   (north, south) = (BoundingBox(80.0, 10.0, 90.0, 20.0), BoundingBox(-90.0, 10.0, -90.0, 20.0))
   expect north.contains(Position(90.0, 0.0)) and not north.contains(Position(89.0, 30.0))
