@@ -1,5 +1,7 @@
 // Checks which places a box contains.
-import spherecells { BoundingBox, BoxError, Position }
+import spherecells { BoundingBox, BoxError, Cell, Position }
+
+import ../src/samples { Spot }
 
 test "a box in Paris has the Louvre and its own corner, but not the Eiffel Tower" {
   box = BoundingBox(48.85, 2.33, 48.87, 2.36)
@@ -56,6 +58,31 @@ test "a box from 350.1 to -9.9 is a line, though they wrap to different floats" 
 
   wide = BoundingBox(0.0, 350.2, 1.0, -9.9)
   expect wide.contains(Position(0.5, 100.0)) and not wide.contains(Position(0.5, -9.85))
+}
+
+fn floats_around(number: F64) -> [F64; 5] {
+  (below, above) = (number.nextafter(-1e9), number.nextafter(1e9))
+  [below.nextafter(-1e9), below, number, above, above.nextafter(1e9)]
+}
+
+// Many of these have their sides on the date line, or one on each side of it.
+test "a box whose sides are about a turn apart is as wide as east minus west says" (spot: Spot) {
+  meridian = spot.position().longitude + each(-360.0, 0.0, 360.0, 720.0)
+  for west in floats_around(meridian) {
+    for east in [-360.0, 0.0, 360.0].flat_map(turn => floats_around(meridian + turn).list()) {
+      (box, width) = (BoundingBox(0.0, west, 1.0, east), east - west)
+      is_thin = -360.0 <= width < -359.0 or 0.0 <= width < 1.0
+      for away in [0.01, 180.0, -0.01] {
+        place = Position(0.5, meridian + away)
+        expect box.contains(place) == not is_thin
+        expect box.relation_to(Cell.at(place)) == if is_thin { :outside } else { :inside }
+      }
+
+      for place in [Position(0.5, west), Position(0.5, east)] {
+        expect box.contains(place) and box.relation_to(Cell.at(place)) != :outside
+      }
+    }
+  }
 }
 
 test "a box that reaches a pole has it, whatever its longitudes" {
