@@ -30,6 +30,7 @@
 - A coarsest level that's finer than the finest is refused as that, whatever the budget.
 - A larger budget fits closer on average, but not always. At worst, one more cell has been seen to add a fifth to a covering's area.
 - A box's east minus west is rounded as any float is, so a box from 0.2 to 360.2 takes in every longitude. One from 180 to -180 is just the date line.
+- If east minus west is -360 and the two wrap to different floats, the box runs the short way between them, so its sides may read back swapped. That's only so for one turn: a box from 710.1 to -9.9 still goes nearly all the way around.
 - A polygon is refused if a corner is within 0.64 micrometers of an edge that doesn't end there. So are rings that share an edge, a ring that doubles back, and an edge that's shorter than that, unless it joins two close corners as README.md allows. Corners that only rounding tells apart, by a nanometer or so, may count as one.
 - So an area that's cut at the date line is refused, and so is a hole with a corner in the middle of its outline's edge.
 - An edge is refused if its ends are within a meter of opposite.

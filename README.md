@@ -135,7 +135,7 @@ In place of a coarser cell come the cells within it, less any that are outside t
 The search gives up as soon as it's over the budget, so a refusal's time and memory go by the budget, and not by the shape's size. A budget of `Int.max_value()` never refuses, so a large shape at a fine level can run out of memory. At level 23, that circle has 90 million cells, which took 4.5 s and 770 MB.
 
 ## Boxes
-A box's sides follow parallels and meridians, and it may be as thin as a line or a point. It runs eastward from its west side, so `BoundingBox(-20.0, 177.0, -16.0, -178.0)` crosses the date line. Longitudes wrap, but if east minus west is 360 or more, the box has every longitude, and its sides read back as -180 and 180. A box that reaches a pole contains that pole.
+A box's sides follow parallels and meridians, and it may be as thin as a line or a point. It runs eastward from its west side, so `BoundingBox(-20.0, 177.0, -16.0, -178.0)` crosses the date line. Longitudes wrap, but if east minus west is 360 or more, the box has every longitude, and its sides read back as -180 and 180. If it comes to -360, as from 350.1 to -9.9, the box is just that meridian, and contains the places on it that are written with either longitude. A box that reaches a pole contains that pole.
 
 ## Polygons
 An edge is the shorter arc of a great circle, and a ring's last corner joins its first. A corner that's repeated at once, or a last one that repeats the first, counts once. A ring encloses the smaller of its two sides, whichever way it runs, and may cross the date line or go around or through a pole. A place is in the polygon if an odd number of rings enclose it, so a ring inside another is a hole, and one beside it is an island.

@@ -29,7 +29,8 @@ pub BoxError is Shown {
   }
 }
 
-// If east minus west is 360 or more, the box takes in every longitude.
+// If east minus west is 360 or more, the box takes in every longitude. If it's -360, the box is
+// just one meridian.
 pub fn BoundingBox.new(south: F64, west: F64, north: F64, east: F64) -> BoundingBox fails BoxError {
   claim never panics
   claim succeeds == (-90.0 <= south <= north <= 90.0 and west.is_finite() and east.is_finite())
@@ -50,7 +51,15 @@ pub fn BoundingBox.new(south: F64, west: F64, north: F64, east: F64) -> Bounding
     return BoundingBox { south, west: -180.0, north, east: 180.0 }
   }
 
-  BoundingBox { south, west: within_half_a_turn(west), north, east: within_half_a_turn(east) }
+  // Two ways to write one meridian can wrap to different floats. The box takes the short way
+  // between them, so that it has the places that are written either way.
+  (start, end) = (within_half_a_turn(west), within_half_a_turn(east))
+  is_long_way = -180.0 < end - start < 0.0 or end - start > 180.0
+  if east - west == -360.0 and is_long_way {
+    return BoundingBox { south, west: end, north, east: start }
+  }
+
+  BoundingBox { south, west: start, north, east: end }
 }
 
 // The sides count as part of the box, and so does a pole that it reaches.
