@@ -1,5 +1,5 @@
-// Makes, asks and covers polygons with 100,000 corners. It fails if an answer is wrong, or if the
-// plain border takes 10 seconds.
+// Makes, asks and covers polygons with 100,000 corners. It fails if an answer is wrong, or if a
+// border takes 10 seconds.
 import math { tau }
 import spherecells { Cell, Covering, Polygon, Position, max_level }
 
@@ -38,20 +38,83 @@ fn count_within(corners: List<Position>) -> Int {
   count
 }
 
-fn check_ring(name: Str, corners: List<Position>, fewest: Int, most: Int) -> Duration {
+// Its long edges run side by side.
+fn cog(inner_radius: F64) -> List<Position> {
+  ring((k, _) => if k % 2 == 0 { inner_radius } else { 4.0 })
+}
+
+fn positions(corners: [(F64, F64)]) -> List<Position> {
+  corners.map(((latitude, longitude)) => Position(latitude, longitude))
+}
+
+fn even_strips(first_corner: Int) -> List<List<Position>> {
+  List.filled_by(14_285, k => {
+    (x, d) = (F64(k) / 14_285.0, 0.5 / 14_285.0)
+    bottom = positions([(45.0, x), (45.0, x + d / 2.0), (45.0, x + d)])
+    top = positions([(46.0, x + d), (46.0, x + 2.0 * d / 3.0), (46.0, x + d / 3.0), (46.0, x)])
+    corners = bottom + top
+    corners[first_corner..] + corners[..first_corner]
+  })
+}
+
+fn ragged_strips() -> List<List<Position>> {
+  List.filled_by(25_000, k => {
+    (x, d) = (4e-7 * F64(k), 2e-7)
+    (s, h) = (F64(k * k % 1009) / 1000.0, 0.01 + F64(k * k * k % 991) / 1000.0)
+    positions([(s, x), (s, x + d), (s + h, x + d), (s + h, x)])
+  })
+}
+
+data Grid { south: F64, west: F64, step: F64, rows: Int, columns: Int }
+
+const world = Grid { south: -89.875, west: -179.875, step: 0.25, rows: 720, columns: 1440 }
+const over_strips = Grid { south: 45.05, west: 0.0501, step: 0.003, rows: 301, columns: 301 }
+
+fn Grid.count_within(self, rings: [List<Position>]) -> Int {
+  polygon = Polygon(rings)
+  var count = 0
+  for i in 0..@rows {
+    for j in 0..@columns {
+      count += Int(polygon.contains(Position(@south + @step * F64(i), @west + @step * F64(j))))
+    }
+  }
+
+  count
+}
+
+fn answers(rings: [List<Position>], places: [(F64, F64)]) -> List<Bool> {
+  polygon = Polygon(rings)
+  positions(places).map(place => polygon.contains(place))
+}
+
+fn time<E>(name: Str, is_right: fn() -> Bool fails E) {
   start = Clock.monotonic()
-  count = count_within(corners)
+  if not is_right() { fail Wrong { problem: "{name} gave a wrong answer" } }
+
   took = Clock.monotonic() - start
-  if not (fewest <= count <= most) { fail Wrong { problem: "{name} contains {count} places" } }
   Console.print("{name} took {took}")
-  took
+  if took >= 10s { fail Wrong { problem: "{name} is too slow" } }
 }
 
 fn main() {
   wavy = ring((_, t) => 4.0 + 0.2 * (50.0 * t).sin())
-  if check_ring("a wavy ring", wavy, 55_907, 55_907) >= 10s { fail Wrong { problem: "too slow" } }
+  time("a wavy ring", () => count_within(wavy) == 55_907)
 
-  // Its long edges run side by side. Its area is pi times its two radii, which is 41,888 of the
-  // grid's squares, and which places fall in its thin teeth is much like chance.
-  _ = check_ring("a cog", ring((k, _) => if k % 2 == 0 { 3.0 } else { 4.0 }), 41_400, 42_400)
+  // Its area is pi times its two radii, which is 41,888 of the grid's squares, and which places
+  // fall in its thin teeth is much like chance.
+  time("a cog", () => 41_400 <= count_within(cog(3.0)) <= 42_400)
+
+  island = positions([(-44.0, -177.0), (-44.0, -176.0), (-43.0, -176.0), (-43.0, -177.0)])
+  time("the world and a wavy ring", () => world.count_within([wavy]) == 806)
+  time("the world and a cog", () => world.count_within([cog(3.0)]) == 612)
+  time("the world, a cog and an island", () => world.count_within([cog(3.0), island]) == 628)
+  for first in 0..7 {
+    time("strips from corner {first}", () => over_strips.count_within(even_strips(first)) == 45_451)
+  }
+
+  near_star = [(46.0, 2.0), (46.005, 2.0), (51.0, 2.0)]
+  time("a star", () => answers([cog(0.01)], near_star) == [true, true, false])
+
+  near_strip = [(0.005, 1e-7), (0.005, 3e-7)]
+  time("ragged strips", () => answers(ragged_strips(), near_strip) == [true, false])
 }
