@@ -65,6 +65,20 @@ fn ragged_strips() -> List<List<Position>> {
   })
 }
 
+// Half of its strips cross the other half.
+fn plaid() -> List<List<Position>> {
+  List.filled_by(25_000, k => {
+    (x, d) = (4e-5 * F64(k), 1e-5)
+    strip = [(0.0, x), (0.0, x + d), (1.0, x + d), (1.0, x)]
+    positions(strip.map(((a, b)) => if k % 2 == 0 { (a, b) } else { (b, a) }))
+  })
+}
+
+fn is_refused(rings: [List<Position>]) -> Bool {
+  _ = Polygon(rings) catch _ { return true }
+  false
+}
+
 data Grid { south: F64, west: F64, step: F64, rows: Int, columns: Int }
 
 const world = Grid { south: -89.875, west: -179.875, step: 0.25, rows: 720, columns: 1440 }
@@ -117,4 +131,5 @@ fn main() {
 
   near_strip = [(0.005, 1e-7), (0.005, 3e-7)]
   time("ragged strips", () => answers(ragged_strips(), near_strip) == [true, false])
+  time("refusing a plaid", () => is_refused(plaid()))
 }

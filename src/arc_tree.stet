@@ -1,57 +1,81 @@
 // Finds the arcs that are near something, without looking at them all.
+//
+// The globe is cut in two along a great circle, and so is each part, until only a few arcs pass
+// through each. The parts never overlap, however long and close together the arcs are.
 
 must only panic explicitly
 
+import random { Rng }
+import vectors { Vec3 }
+
 import ./arc { Arc }
-import ./block { Block }
+import ./fence { Fence }
+import ./piece { Piece, choose_cut, divide, pieces_of }
+import ./point { Point }
 
 const most_in_a_leaf = 8
 
 // Each node comes just before its descendants, so a search passes over them in one step.
 pub type ArcTree { nodes: List<Node> }
 
-// Only a leaf has entries. `block` holds those, or else its descendants' entries.
-data Node { block: Block, descendants: Size, entries: List<Entry> }
+// Only a leaf has entries. `fence` holds what's in this node's part of the globe.
+data Node { fence: Fence, descendants: Size, entries: List<Entry> }
 
 // `number` is the arc's place in the list that the tree was made from.
 data Entry { number: Int, arc: Arc }
 
-pub fn ArcTree.new(arcs: [Arc]) -> ArcTree {
-  // Cells with close numbers are close on the ground.
-  var order = List.filled_by(arcs.size, number => (arcs[number].cell_along(0.5).id, number))
-  order.sort_by_int(pair => pair.0)
-
-  var tree = ArcTree { nodes: [] }
-  tree.add(order.map(((_, number)) => Entry { number, arc: arcs[number] }))
+// Arcs that cross can need leaves by the square of their number. So once the tree is large, `check`
+// gets the numbers of each two arcs that share a new leaf, and can stop the work by failing.
+pub fn ArcTree.new<E>(arcs: [Arc], check: fn(Int, Int) fails E) -> ArcTree fails E {
+  // The seed changes no answer.
+  var tree = ArcTree { nodes: [] }, rng = random.new(0)
+  tree.add(arcs, pieces_of(arcs), Vec3.zero(), edit rng, check)
   tree
 }
 
-// allow(deep-input): Each call halves the entries.
-fn ArcTree.add(edit self, entries: [Entry]) {
+// allow(deep-input): Each call cuts off a share of the pieces.
+fn ArcTree.add<E>(
+  edit self,
+  arcs: [Arc],
+  take pieces: List<Piece>,
+  last_cut: Vec3<F64>,
+  edit rng: Rng,
+  check: fn(Int, Int) fails E,
+) fails E {
   claim terminates
 
-  arcs = entries.map(entry => entry.arc)
-  longest = arcs.max_by(arc => (arc.end - arc.start).length_squared()) else return
-  block = Block.around(arcs, longest)
-  if entries.size <= most_in_a_leaf {
-    @nodes.push(Node { block, descendants: 0, entries })
+  (at, count, fence) = (@nodes.size, pieces.size, Fence.around(pieces, last_cut))
+  if count > most_in_a_leaf and choose_cut(pieces, edit rng) is some(cut) {
+    (left, right) = divide(pieces, cut)
+    if max(left.size, right.size) >= count { panic("a cut has a whole piece on each side") }
+
+    @nodes.push(Node { fence, descendants: 0, entries: [] })
+    @add(arcs, left, cut, edit rng, check)
+    @add(arcs, right, -cut, edit rng, check)
+    @nodes[at].descendants = @nodes.size - at - 1
     return
   }
 
-  at = @nodes.size
-  @nodes.push(Node { block, descendants: 0, entries: [] })
-  @add(entries[..entries.size / 2])
-  @add(entries[entries.size / 2..])
-  @nodes[at].descendants = @nodes.size - at - 1
+  if at > arcs.size {
+    for later, piece in pieces {
+      for earlier in pieces[..later] { check(earlier.number, piece.number) }
+    }
+  }
+
+  entries = pieces.map(piece => {
+    Entry { number: piece.number, arc: arcs.get(piece.number) else panic("a piece has an arc") }
+  })
+
+  @nodes.push(Node { fence, descendants: 0, entries })
 }
 
-// Calls `visit` with each arc that's in the block, and with some that are only near it, until it
-// returns true. Returns the number of the arc that it stopped at.
-pub fn ArcTree.search(self, block: Block, visit: fn(Int, Arc) -> Bool) -> Int? {
+// Calls `visit` with the arcs in each leaf whose fences pass `may_meet`, until it returns true. An
+// arc may be in several. Returns the number of the arc that it stopped at.
+pub fn ArcTree.search(self, may_meet: fn(Fence) -> Bool, visit: fn(Int, Arc) -> Bool) -> Int? {
   var at = 0
   while at < @nodes.size {
     node = @nodes[at]
-    if node.block.may_meet(block) {
+    if may_meet(node.fence) {
       for entry in node.entries {
         if visit(entry.number, entry.arc) { return entry.number }
       }
@@ -63,4 +87,21 @@ pub fn ArcTree.search(self, block: Block, visit: fn(Int, Arc) -> Bool) -> Int? {
   }
 
   none
+}
+
+// Counts the arcs that separate two places.
+pub fn ArcTree.count_between(self, one: Point, other: Point) -> Int {
+  (start, end) = (one.direction(), other.direction())
+  var numbers = List<Int>()
+  _ = @search(
+    fence => fence.may_meet_path(start, end),
+    (number, arc) => {
+      if arc.separates(one, other) { numbers.push(number) }
+      false
+    },
+  )
+
+  numbers.sort()
+  numbers.dedup()
+  numbers.size
 }

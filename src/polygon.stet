@@ -4,7 +4,6 @@
 // is known. That count is exact, so it doesn't matter which anchor is used.
 import ./arc { Arc }
 import ./arc_tree { ArcTree }
-import ./block { Block }
 import ./cell { Cell }
 import ./link { Link }
 import ./outline { Outline }
@@ -37,15 +36,7 @@ pub fn Polygon.new(rings: [List<Position>]) -> Polygon fails PolygonError {
 
   links = checked.flat_map(ring => ring.links)
   arcs = links.map(link => link.arc) + checked.flat_map(ring => ring.bridges())
-  border = ArcTree(arcs)
-  for number, link in links {
-    // The bridges come last. They're so short that whatever meets one touches a link.
-    clash = border.search(
-      Block.around([link.arc], link.arc),
-      (later, _) => number < later < links.size and do_clash(link, links[later]),
-    )
-    if clash is some(later) { fail fault_between(link, links[later]) }
-  }
+  border = checked_border(links, arcs)
 
   var anchors = List<Anchor>()
   for cell in anchor_cells(arcs) {
@@ -70,9 +61,30 @@ fn anchor_cells(arcs: [Arc]) -> List<Cell> {
     .sorted()
 }
 
+// The arcs are those of the links, and then the bridges. A bridge needs no check, since it's so
+// short that whatever meets it touches a link.
+fn checked_border(links: [Link], arcs: [Arc]) -> ArcTree fails PolygonError {
+  border = ArcTree(arcs, (number, later) => {
+    if do_clash(links, number, later) { fail fault_between(links[number], links[later]) }
+  })
+
+  for number, link in links {
+    clash = border.search(
+      fence => fence.may_meet_path(link.arc.start, link.arc.end),
+      (later, _) => do_clash(links, number, later),
+    )
+    if clash is some(later) { fail fault_between(link, links[later]) }
+  }
+
+  border
+}
+
 // Edges that only touch are refused too, since rounding could have made them cross. Then a ring's
 // sides, or two polygons' shares of an area, wouldn't be what they seem.
-fn do_clash(one: Link, other: Link) -> Bool {
+fn do_clash(links: [Link], number: Int, later: Int) -> Bool {
+  if not (number < later < links.size) { return false }
+
+  (one, other) = (links[number], links[later])
   one.edge != other.edge and (one.touches(other) or one.crosses(other))
 }
 
@@ -98,8 +110,8 @@ pub fn Polygon.contains(self, position: Position) -> Bool {
 // micrometer of an edge may be `partial` without crossing it.
 pub fn Polygon.relation_to(self, cell: Cell) -> Relation {
   outline = Outline(cell)
-  block = Block.around_ball(outline.center, outline.radius)
-  if @border.search(block, (_, arc) => outline.meets(arc)) is not none { return :partial }
+  met = @border.search(fence => fence.may_meet_cell(outline), (_, arc) => outline.meets(arc))
+  if met is not none { return :partial }
 
   if @has(Point.toward(outline.center), cell) { :inside } else { :outside }
 }
@@ -118,12 +130,5 @@ fn Polygon.has(self, place: Point, cell: Cell) -> Bool {
 }
 
 fn Anchor.tells_inside(self, border: ArcTree, place: Point) -> Bool {
-  path = Arc(@point, place)
-  var is_inside = @is_inside
-  _ = border.search(Block.around([path], path), (_, arc) => {
-    if arc.separates(@point, place) { is_inside = not is_inside }
-    false
-  })
-
-  is_inside
+  @is_inside != (border.count_between(@point, place) % 2 == 1)
 }

@@ -16,19 +16,33 @@ test "a drawing is refused just if its lines meet, and the failure names two tha
   seed: u64,
 ) {
   var rng = random.new(seed)
-  for _ in 0..20 {
-    drawing = scribble(edit rng)
-    _ = Polygon(sheet.rings(drawing)) catch e {
-      match e {
-        :edges_cross(a, b) => expect a != b and do_cross(line_of(drawing, a), line_of(drawing, b))
-        :edges_touch(a, b) => expect a != b and do_touch(line_of(drawing, a), line_of(drawing, b))
-        else => panic("{e}")
-      }
+  for _ in 0..20 { expect_right_verdict(sheet, scribble(edit rng)) }
+}
 
-      continue
+fn expect_right_verdict(sheet: Sheet, drawing: [List<Dot>]) {
+  _ = Polygon(sheet.rings(drawing)) catch e {
+    match e {
+      :edges_cross(a, b) => expect a != b and do_cross(line_of(drawing, a), line_of(drawing, b))
+      :edges_touch(a, b) => expect a != b and do_touch(line_of(drawing, a), line_of(drawing, b))
+      else => panic("{e}")
     }
 
-    expect drawings.is_tidy(drawing)
+    return
+  }
+
+  expect drawings.is_tidy(drawing)
+}
+
+// Only the newest ring can be at fault, and the others make the tree deep.
+test "so it is if just one of many rings is out of place" (sheet: Sheet, seed: u64) {
+  var rng = random.new(seed), drawing = List<List<Dot>>()
+  for _ in 0..40 {
+    (x, y) = (rng.below(10) - 6, rng.below(10) - 6)
+    var dots = List<Dot>()
+    while dots.size < 3 { dots.push_unique((x + rng.below(4), y + rng.below(4))) }
+    drawing.push(dots)
+    expect_right_verdict(sheet, drawing)
+    if not drawings.is_tidy(drawing) { _ = drawing.pop() }
   }
 }
 
