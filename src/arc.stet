@@ -1,9 +1,7 @@
 // Arcs of great circles, which are the edges of cells and polygons, and two of a box's sides.
 import vectors { Vec3 }
 
-import ./cell { Cell }
 import ./point { Point, side, side_of_nudged_path, side_when_nudged }
-import ./projection
 import ./shape { margin }
 
 // The shorter way between two points. Crossings are decided exactly, by the points. Distances go by
@@ -18,11 +16,6 @@ pub type Arc {
 
 pub fn Arc.new(from: Point, to: Point) -> Arc {
   Arc { from, to, start: from.direction(), end: to.direction(), normal: point.normal(from, to) }
-}
-
-// Returns the finest cell that's about this share of the way along.
-pub fn Arc.cell_along(self, share: F64) -> Cell {
-  Cell.of_square(projection.finest_square(@start.mix(@end, share).normalize_or_zero()))
 }
 
 // Says whether two arcs pass through each other, between the ends of both.

@@ -10,16 +10,21 @@ import vectors { Vec3 }
 
 import ./arc { Arc }
 import ./fence { Fence }
-import ./piece { Piece, choose_cut, divide, pieces_of }
+import ./piece { Piece, choose_cut, divide, middle_of, pieces_of }
 import ./point { Point }
 
 const most_in_a_leaf = 8
 
-// Each node comes just before its descendants, so a search passes over them in one step.
-pub type ArcTree { nodes: List<Node> }
+pub type ArcTree {
+  // Each node comes just before its descendants, so a search passes over them in one step.
+  nodes: List<Node>,
+
+  // A place in each leaf. Those that follow one another are seldom far apart.
+  pub readonly middles: List<Point>,
+}
 
 // Only a leaf has entries. `fence` holds what's in this node's part of the globe.
-data Node { fence: Fence, descendants: Size, entries: List<Entry> }
+data Node { fence: Fence, descendants: Size, leaves_before: Size, entries: List<Entry> }
 
 // `number` is the arc's place in the list that the tree was made from.
 data Entry { number: Int, arc: Arc }
@@ -28,7 +33,7 @@ data Entry { number: Int, arc: Arc }
 // gets the numbers of each two arcs that share a new leaf, and can stop the work by failing.
 pub fn ArcTree.new<E>(arcs: [Arc], check: fn(Int, Int) fails E) -> ArcTree fails E {
   // The seed changes no answer.
-  var tree = ArcTree { nodes: [] }, rng = random.new(0)
+  var tree = ArcTree { nodes: [], middles: [] }, rng = random.new(0)
   tree.add(arcs, pieces_of(arcs), Vec3.zero(), edit rng, check)
   tree
 }
@@ -49,7 +54,7 @@ fn ArcTree.add<E>(
     (left, right) = divide(pieces, cut)
     if max(left.size, right.size) >= count { panic("a cut has a whole piece on each side") }
 
-    @nodes.push(Node { fence, descendants: 0, entries: [] })
+    @nodes.push(Node { fence, descendants: 0, leaves_before: @middles.size, entries: [] })
     @add(arcs, left, cut, edit rng, check)
     @add(arcs, right, -cut, edit rng, check)
     @nodes[at].descendants = @nodes.size - at - 1
@@ -66,7 +71,27 @@ fn ArcTree.add<E>(
     Entry { number: piece.number, arc: arcs.get(piece.number) else panic("a piece has an arc") }
   })
 
-  @nodes.push(Node { fence, descendants: 0, entries })
+  @nodes.push(Node { fence, descendants: 0, leaves_before: @middles.size, entries })
+  @middles.push(middle_of(pieces))
+}
+
+// Returns the number of the leaf whose part of the globe has the place.
+pub fn ArcTree.leaf_of(self, place: Point) -> Int {
+  direction = place.direction()
+  var at = 0, leaf = 0
+  while at < @nodes.size {
+    node = @nodes[at]
+    leaf = node.leaves_before
+    if node.fence.cuts_off(direction) {
+      at += 1 + node.descendants
+    } else if node.descendants > 0 {
+      at += 1
+    } else {
+      break
+    }
+  }
+
+  leaf
 }
 
 // Calls `visit` with the arcs in each leaf whose fences pass `may_meet`, until it returns true. An

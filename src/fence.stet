@@ -40,6 +40,9 @@ fn fit(pieces: [Piece], up: Vec3<F64>, axis: Vec3<F64>) -> (Vec3<F64>, Vec3<F64>
   ((axis - up.scale(low)).normalize_or_zero(), (up.scale(high) - axis).normalize_or_zero())
 }
 
+// Says whether a direction is on the far side of the cut.
+pub fn Fence.cuts_off(self, direction: Vec3<F64>) -> Bool { @sides[0].dot(direction) < 0.0 }
+
 // It's never false of a cell that comes within the margin of a piece, though it may be true of some
 // that don't.
 pub fn Fence.may_meet_cell(self, outline: Outline) -> Bool {

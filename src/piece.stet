@@ -3,9 +3,10 @@
 // A piece is a straight line through the globe, which hides its part of the arc from the center. A
 // great circle is a plane through the center, and is given by the unit vector to its left.
 import random { Rng }
-import vectors { Vec3 }
+import vectors { Vec3, vec3 }
 
 import ./arc { Arc }
+import ./point { Point }
 import ./shape { margin }
 
 // A piece may stick out this far past a cut. Otherwise a cut through a corner would shave a speck
@@ -36,6 +37,14 @@ pub fn pieces_of(arcs: [Arc]) -> List<Piece> {
 
 fn Piece.split_at(self, place: Vec3<F64>) -> [Piece; 2] {
   [Piece { ..self, end: place }, Piece { ..self, start: place }]
+}
+
+// Returns a place amid the pieces, which is on their side of any cut. They can only balance out if
+// they go around the globe, and then any place will do.
+pub fn middle_of(pieces: [Piece]) -> Point {
+  var total = vec3(0.0, 0.0, 0.0)
+  for piece in pieces { total += piece.start + piece.end }
+  Point.toward(total.normalize() else vec3(1.0, 0.0, 0.0))
 }
 
 type Lie = left | right | across

@@ -10,21 +10,17 @@ import ./outline { Outline }
 import ./point { Point }
 import ./polygon_error { PolygonError }
 import ./position { Position }
-import ./projection
 import ./ring { Ring, whole_arc }
 import ./shape { Relation, Shape }
 
 // The places that an odd number of rings enclose.
 pub type Polygon { border: ArcTree, anchors: Anchors }
 
-// They're spread along the border, in the order of their cells' numbers. So one of them is near
-// any place that has many edges around it.
+// There's one in each of the border's leaves, so the way from a place to its anchor stays in one
+// leaf, and has only a few edges to count.
 type Anchors = List<Anchor> where not it.is_empty()
 
-data Anchor { cell: Cell, point: Point, is_inside: Bool }
-
-// With 8, a polygon of many squares would have every anchor on the same side of its square.
-const arcs_per_anchor = 7
+data Anchor { point: Point, is_inside: Bool }
 
 // An edge is the shorter arc of a great circle, and a ring's last corner joins its first. A ring
 // encloses the smaller of its two sides, whichever way it runs.
@@ -39,26 +35,16 @@ pub fn Polygon.new(rings: [List<Position>]) -> Polygon fails PolygonError {
   border = checked_border(links, arcs)
 
   var anchors = List<Anchor>()
-  for cell in anchor_cells(arcs) {
-    point = Point.toward(projection.center(cell.square()))
+  for point in border.middles {
     is_inside = match anchors.last() {
       some(previous) => previous.tells_inside(border, point)
       none => checked.count(ring => ring.encloses(point)) % 2 == 1
     }
 
-    anchors.push(Anchor { cell, point, is_inside })
+    anchors.push(Anchor { point, is_inside })
   }
 
   Polygon { border, anchors }
-}
-
-// Stepping by the golden ratio scatters them along long edges that run side by side. If each were
-// at its edge's middle, they'd be in one row, and far from most of the places between those edges.
-fn anchor_cells(arcs: [Arc]) -> List<Cell> {
-  count = arcs.size.ceil_div(arcs_per_anchor)
-  List
-    .filled_by(count, at => arcs[at * arcs_per_anchor].cell_along(F64(at) * 0.618_034 % 1.0))
-    .sorted()
 }
 
 // The arcs are those of the links, and then the bridges. A bridge needs no check, since it's so
@@ -103,7 +89,7 @@ fn fault_between(one: Link, other: Link) -> PolygonError {
 pub fn Polygon.contains(self, position: Position) -> Bool {
   claim never panics
 
-  @has(Point.toward(position.direction()), Cell.at(position))
+  @has(Point.toward(position.direction()))
 }
 
 // `inside` and `outside` can be relied on for every position in the cell. A cell that's within a
@@ -113,7 +99,7 @@ pub fn Polygon.relation_to(self, cell: Cell) -> Relation {
   met = @border.search(fence => fence.may_meet_cell(outline), (_, arc) => outline.meets(arc))
   if met is not none { return :partial }
 
-  if @has(Point.toward(outline.center), cell) { :inside } else { :outside }
+  if @has(Point.toward(outline.center)) { :inside } else { :outside }
 }
 
 pub Polygon is Shape {
@@ -121,11 +107,9 @@ pub Polygon is Shape {
   fn relation_to(self, cell: Cell) -> Relation { @relation_to(cell) }
 }
 
-// Any anchor would give the same answer, but one that's near `cell` has the fewest edges to count.
-fn Polygon.has(self, place: Point, cell: Cell) -> Bool {
-  next = @anchors.partition_point(anchor => anchor.cell < cell)
-  (before, after) = (@anchors[max(next - 1, 0)], @anchors[min(next, @anchors.size - 1)])
-  anchor = if cell.id - before.cell.id < after.cell.id - cell.id { before } else { after }
+// Any anchor would give the same answer, only more slowly.
+fn Polygon.has(self, place: Point) -> Bool {
+  anchor = @anchors.get(@border.leaf_of(place)) else @anchors[0]
   anchor.tells_inside(@border, place)
 }
 
