@@ -23,8 +23,12 @@ pub type ArcTree {
   pub readonly middles: List<Point>,
 }
 
-// Only a leaf has entries. `fence` holds what's in this node's part of the globe.
-data Node { fence: Fence, descendants: Size, leaves_before: Size, entries: List<Entry> }
+// An entry is a node too, so a search finds at most one for each of its steps.
+type Node = region(Region) | entry(Entry)
+
+// A part of the globe. Its children are two regions, or entries if it's a leaf, and `fence` holds
+// them.
+data Region { fence: Fence, descendants: Size, leaves_before: Size }
 
 // `number` is the arc's place in the list that the tree was made from.
 data Entry { number: Int, arc: Arc }
@@ -49,29 +53,39 @@ fn ArcTree.add<E>(
 ) fails E {
   claim terminates
 
-  (at, count, fence) = (@nodes.size, pieces.size, Fence.around(pieces, last_cut))
+  (at, count) = (@nodes.size, pieces.size)
+  region = Region {
+    fence: Fence.around(pieces, last_cut),
+    descendants: 0,
+    leaves_before: @middles.size,
+  }
+
+  @nodes.push(:region(region))
   if count > most_in_a_leaf and choose_cut(pieces, edit rng) is some(cut) {
     (left, right) = divide(pieces, cut)
     if max(left.size, right.size) >= count { panic("a cut has a whole piece on each side") }
 
-    @nodes.push(Node { fence, descendants: 0, leaves_before: @middles.size, entries: [] })
     @add(arcs, left, cut, edit rng, check)
     @add(arcs, right, -cut, edit rng, check)
-    @nodes[at].descendants = @nodes.size - at - 1
-    return
+  } else {
+    @add_leaf(arcs, pieces, check)
   }
 
-  if at > arcs.size {
-    for later, piece in pieces {
-      for earlier in pieces[..later] { check(earlier.number, piece.number) }
+  @nodes[at] = :region(Region { ..region, descendants: @nodes.size - at - 1 })
+}
+
+fn ArcTree.add_leaf<E>(edit self, arcs: [Arc], pieces: [Piece], check: fn(Int, Int) fails E)
+    fails E {
+  is_large = @nodes.size > 3 * arcs.size
+  for at, piece in pieces {
+    if is_large {
+      for earlier in pieces[..at] { check(earlier.number, piece.number) }
     }
+
+    arc = arcs.get(piece.number) else panic("a piece has an arc")
+    @nodes.push(:entry(Entry { number: piece.number, arc }))
   }
 
-  entries = pieces.map(piece => {
-    Entry { number: piece.number, arc: arcs.get(piece.number) else panic("a piece has an arc") }
-  })
-
-  @nodes.push(Node { fence, descendants: 0, leaves_before: @middles.size, entries })
   @middles.push(middle_of(pieces))
 }
 
@@ -79,16 +93,9 @@ fn ArcTree.add<E>(
 pub fn ArcTree.leaf_of(self, place: Point) -> Int {
   direction = place.direction()
   var at = 0, leaf = 0
-  while at < @nodes.size {
-    node = @nodes[at]
-    leaf = node.leaves_before
-    if node.fence.cuts_off(direction) {
-      at += 1 + node.descendants
-    } else if node.descendants > 0 {
-      at += 1
-    } else {
-      break
-    }
+  while at < @nodes.size and @nodes[at] is :region(region) {
+    leaf = region.leaves_before
+    at += if region.fence.cuts_off(direction) { 1 + region.descendants } else { 1 }
   }
 
   leaf
@@ -99,16 +106,12 @@ pub fn ArcTree.leaf_of(self, place: Point) -> Int {
 pub fn ArcTree.search(self, may_meet: fn(Fence) -> Bool, visit: fn(Int, Arc) -> Bool) -> Int? {
   var at = 0
   while at < @nodes.size {
-    node = @nodes[at]
-    if may_meet(node.fence) {
-      for entry in node.entries {
-        if visit(entry.number, entry.arc) { return entry.number }
-      }
-
-      at += 1
-    } else {
-      at += 1 + node.descendants
+    match @nodes[at] {
+      :region(region) => if not may_meet(region.fence) { at += region.descendants }
+      :entry(entry) => if visit(entry.number, entry.arc) { return entry.number }
     }
+
+    at += 1
   }
 
   none
