@@ -144,6 +144,8 @@ Two corners that follow one another may be **within a tenth of a micrometer,** s
 
 **A long edge bends away from a parallel,** toward the nearer pole. The edge from (40, -60) to (40, 60) reaches latitude 59. So the polygon with the corners of the box (40, -60, 60, 60) contains (65, 0) and not (45, 0), which is the opposite of the box. Use a box for a map's view, and add corners along a border that should follow a parallel.
 
+**A mask of the world turns inside out,** and doesn't fail. Edges take the shorter way, so the ring (-85, -179.9), (85, -179.9), (85, 179.9), (-85, 179.9) is a sliver at the date line. Add a zone's ring as a hole, and you get that zone and the sliver, and not everywhere else. No ring can enclose more than half the globe. To tell whether a place is outside a zone, make a polygon of just the zone, and ask `not zone.contains(place)`. To search for such places, go through the whole table, since most of them aren't in the zone's covering.
+
 A place right on an edge or a corner may be in or out. But where polygons divide an area between them, listing the same corners along each shared border, each place within the area is in exactly one.
 
 | `PolygonError` | When |

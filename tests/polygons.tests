@@ -4,13 +4,20 @@ import spherecells { BoundingBox, Polygon, Position }
 
 import ../src/samples { Spot }
 import ./plain
-import ./zones { manhattan, octants, rewritten, ring }
+import ./zones { manhattan, octants, positions, rewritten, ring }
 
 test "a long edge bends away from a parallel" {
   box = BoundingBox(40.0, -60.0, 60.0, 60.0)
   polygon = Polygon([ring([(40, -60), (40, 60), (60, 60), (60, -60)])])
   expect box.contains(Position(45.0, 0.0)) and not box.contains(Position(65.0, 0.0))
   expect polygon.contains(Position(65.0, 0.0)) and not polygon.contains(Position(45.0, 0.0))
+}
+
+test "a ring with the corners of a world map is a sliver at the date line" {
+  world = positions([(-85.0, -179.9), (85.0, -179.9), (85.0, 179.9), (-85.0, 179.9)])
+  mask = Polygon([world, ring([(48, 2), (49, 2), (49, 3), (48, 3)])])
+  expect mask.contains(Position(48.5, 2.5)) and mask.contains(Position(0.0, 180.0))
+  expect not mask.contains(Position(0.0, 0.0))
 }
 
 test "a ring can go around a pole" {
