@@ -48,7 +48,7 @@ pub fn Polygon.new(rings: [List<Position>]) -> Polygon fails PolygonError {
 }
 
 // The arcs are those of the links, and then the bridges. A bridge needs no check, since it's so
-// short that whatever meets it touches a link.
+// short that whatever meets it is within the margin of a link's end.
 fn checked_border(links: [Link], arcs: [Arc]) -> ArcTree fails PolygonError {
   border = ArcTree(arcs, (number, later) => {
     if do_clash(links, number, later) { fail fault_between(links[number], links[later]) }
