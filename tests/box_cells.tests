@@ -24,6 +24,15 @@ test "the box of the whole globe is its six faces" {
     == [IdRange { first: 1, last: 3_458_764_513_820_540_927, is_inside: true }]
 }
 
+test "the northern half of the globe has no marked cell along the equator" {
+  cells = Covering.of(BoundingBox(0.0, -180.0, 90.0, 180.0), 100, 1).cells
+  expect cells.size == 17
+  expect cells.filter(covered => covered.is_inside).map(covered => covered.cell)
+    == [Cell.of_face(2)]
+  expect cells.filter(covered => not covered.is_inside).map(covered => covered.cell)
+    == all_cells(1).filter(cell => cell.face() is 0 | 1 | 3 | 4)
+}
+
 test "a face's edges bulge past the parallels of its corners" {
   (face, low) = (Cell.of_face(0), BoundingBox(-40.0, -50.0, 40.0, 50.0))
   expect BoundingBox(-46.0, -46.0, 46.0, 46.0).relation_to(face) == :inside

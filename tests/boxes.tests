@@ -60,6 +60,12 @@ test "a box from 350.1 to -9.9 is a line, though they wrap to different floats" 
   expect wide.contains(Position(0.5, 100.0)) and not wide.contains(Position(0.5, -9.85))
 }
 
+test "that line's sides read back swapped, and a box of two turns isn't a line" {
+  line = BoundingBox(0.0, 350.1, 1.0, -9.9)
+  expect line.west == -9.9 and line.east == -9.899_999_999_999_977
+  expect BoundingBox(0.0, 710.1, 1.0, -9.9).contains(Position(0.5, each(100.0, -9.9, 710.1)))
+}
+
 fn floats_around(number: F64) -> [F64; 5] {
   (below, above) = (number.nextafter(-1e9), number.nextafter(1e9))
   [below.nextafter(-1e9), below, number, above, above.nextafter(1e9)]

@@ -132,6 +132,24 @@ test "a ring can't come back to either of two close corners" {
   expect Polygon([eight]) fails :comes_back(_, _)
 }
 
+test "another ring may meet a ring at either of them" {
+  pair = positions([(1.0, 1.0), (1.0, 1.000_000_000_000_5)])
+  below = ring([(0, 0)]) + pair + ring([(0, 2)])
+  polygon = Polygon([below, [pair[each(0, 1)]].list() + ring([(2, 2), (2, 0)])])
+  expect polygon.contains(Position(0.5, 1.0)) and polygon.contains(Position(1.5, 1.0))
+  expect not polygon.contains(Position(1.0, 0.5))
+}
+
+// This edge is nearly half a turn, so its middle moves by millimeters.
+test "an edge runs from the one of two close corners that it was given" {
+  (pair, rest) = (positions([(0.0, 0.0), (5e-13, 0.0)]), positions([(0.0, 179.999), (-45.0, 90.0)]))
+  (given, swapped) = (Polygon([pair + rest]), Polygon([pair.reversed() + rest]))
+  expect given.contains(Position(1e-8, 90.0)) and not swapped.contains(Position(1e-8, 90.0))
+  for polygon in [given, swapped] {
+    expect polygon.contains(Position(-1e-8, 90.0)) and not polygon.contains(Position(1e-7, 90.0))
+  }
+}
+
 test "a very long edge may end at close corners, but not pass through them" {
   long = positions([(0.0, -85.0), (5e-13, -85.0), (5e-13, 85.0), (0.0, 85.0), (-10.0, 60.0)])
   polygon = Polygon([long])

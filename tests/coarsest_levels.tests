@@ -85,6 +85,15 @@ test "a budget that's one short of the coarsest level's cells is refused" {
   expect Covering.between(paris(), 108, 13, finest_level) fails :over_budget(108, 13)
 }
 
+test "a budget of 500 at level 13 has room for 11 km around Paris, and not for 12" {
+  center = Position(48.8566, 2.3522)
+  (smaller, larger) = (Circle(center, 11_000.0), Circle(center, 12_000.0))
+  expect Covering.between(smaller, 1000, 13, 13).cells.size == 460
+  expect Covering.between(larger, 1000, 13, 13).cells.size == 542
+  expect Covering.between(smaller, 500, 13, 16) succeeds
+  expect Covering.between(larger, 500, 13, 16) fails :over_budget(500, 13)
+}
+
 test "a shape that's far over its budget is refused without listing its cells" {
   expect Covering.between(globe(), 500, 29, 29) fails :over_budget(500, 29)
   expect Covering.between(paris(), 500, 29, 29) fails :over_budget(500, 29)

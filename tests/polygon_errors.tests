@@ -1,7 +1,7 @@
 // Checks which polygons are refused, and what the failure says.
 import spherecells { Corner, Polygon, PolygonError, Position }
 
-import ./zones { ring }
+import ./zones { positions, ring }
 
 fn refusal(rings: [List<Position>]) -> Text {
   _ = Polygon(rings) catch e { return "{e}" }
@@ -86,4 +86,60 @@ test "a very long edge can't be crossed or touched at its middle" {
   expect Polygon([long, ring([(-1, 0), (1, 0), (0, 170)])]) fails :edges_cross(_, _)
   expect Polygon([long, ring([(0, 0), (1, 1), (1, -1)])]) fails :edges_touch(_, _)
   expect Polygon([ring([(0, 0), (1, 1), (1, -1)]), long]) fails :edges_touch(_, _)
+}
+
+test "an area that's cut at the date line is refused, and is accepted as one ring" {
+  halves = [
+    ring([(0, 179), (0, 180), (1, 180), (1, 179)]),
+    ring([(0, -180), (0, -179), (1, -179), (1, -180)]),
+  ]
+  expect Polygon(halves) fails :edges_touch(_, _)
+
+  whole = Polygon([ring([(0, 179), (0, -179), (1, -179), (1, 179)])])
+  expect whole.contains(Position(0.5, each(179.5, 180.0, -179.5)))
+  expect not whole.contains(Position(0.5, 0.0))
+}
+
+test "so is one that's cut from the date line to a pole, and is accepted without the cut" {
+  cut = ring([(-70, -180), (-70, -90), (-70, 0), (-70, 90), (-70, 180), (-90, 180), (-90, -180)])
+  expect refusal([cut]) == "ring 0 comes back to corner 0 (-70, 180) at corner 4"
+
+  cap = Polygon([cut[..4].list()])
+  expect cap.contains(Position(-80.0, 180.0)) and not cap.contains(Position(-60.0, 180.0))
+}
+
+test "a ring with several faults is refused for the first along it" {
+  loop_back = ring([(1, 1), (2, 0), (2, 2), (1, 1)])
+  opposite = ring([(10, 20), (-10, -160)])
+  crowded = positions([(5.0, 0.0), (5.0, 5e-13), (5.0, 1e-12)])
+  last = ring([(-20, 5)])
+  expect Polygon([loop_back + opposite + crowded + last]) fails :comes_back(_, _)
+  expect Polygon([opposite + crowded + loop_back + last]) fails :opposite_points(_)
+  expect Polygon([last + crowded + loop_back + opposite]) fails :edges_touch(_, _)
+
+  // Its first corners are judged before any edge that leaves them.
+  expect Polygon([crowded + loop_back + opposite + last]) fails :edges_touch(_, _)
+}
+
+test "edges that cross are found before a ring that encloses half the globe" {
+  half = ring([(0, 0), (0, 120), (0, -120)])
+  expect Polygon([half, ring([(10, 0), (11, 1), (11, 0), (10, 1)])]) fails :edges_cross(_, _)
+}
+
+// Half of its thin triangles cross the other half.
+fn plaid(count: Int) -> List<List<Position>> {
+  List.filled_by(count, k => {
+    strip = [(-1, k), (count, k), (count, k + 1)]
+    ring(strip.map(((a, b)) => if k % 2 == 0 { (a, b) } else { (b, a) }))
+  })
+}
+
+// The larger plaid is refused while its border is still being indexed, and the smaller one after.
+test "where many edges cross, the failure keeps naming the same two" {
+  expect refusal(plaid(4))
+    == "ring 0's edge from corner 0 (-1, 0) to corner 1 (4, 0) crosses "
+      + "ring 1's edge from corner 2 (2, 4) to corner 0 (1, -1)"
+  expect refusal(plaid(20))
+    == "ring 8's edge from corner 2 (20, 9) to corner 0 (-1, 8) crosses "
+      + "ring 19's edge from corner 2 (20, 20) to corner 0 (19, -1)"
 }

@@ -43,6 +43,13 @@ test "two rings may meet at a corner that both list" {
   expect polygon.contains(Position(3.0, 3.0)) and not polygon.contains(Position(1.0, 1.0))
 }
 
+test "they may even pass through each other at such corners" {
+  square = ring([(0, 0), (0, 4), (4, 4), (4, 0)])
+  polygon = Polygon([square, ring([(0, 0), (1, 3), (4, 4), (6, -2)])])
+  expect polygon.contains(Position(0.5, 3.0)) and polygon.contains(Position(4.0, -0.5))
+  expect not polygon.contains(Position(3.0, 1.0)) and not polygon.contains(Position(5.0, 5.0))
+}
+
 test "a ring encloses its smaller side, even if that's nearly half the globe" {
   latitude = each(0.0001, -0.0001)
   corners = [0.0, 120.0, -120.0].map(longitude => Position(latitude, longitude))
