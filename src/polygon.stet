@@ -5,6 +5,7 @@
 import ./arc { Arc }
 import ./arc_tree { ArcTree }
 import ./cell { Cell }
+import ./interior { Interior }
 import ./link { Link }
 import ./outline { Outline }
 import ./point { Point }
@@ -34,11 +35,14 @@ pub fn Polygon.new(rings: [List<Position>]) -> Polygon fails PolygonError {
   arcs = links.map(link => link.arc) + checked.flat_map(ring => ring.bridges())
   border = checked_border(links, arcs)
 
+  // A ring only has two sides once it's known not to cross itself.
+  interiors = checked.map(ring => Interior(ring))
+
   var anchors = List<Anchor>()
   for point in border.middles {
     is_inside = match anchors.last() {
       some(previous) => previous.tells_inside(border, point)
-      none => checked.count(ring => ring.encloses(point)) % 2 == 1
+      none => interiors.count(interior => interior.has(point)) % 2 == 1
     }
 
     anchors.push(Anchor { point, is_inside })
