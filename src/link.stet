@@ -1,13 +1,8 @@
 // The arcs that a ring is made of, and when two of them meet in a way that a polygon can't have.
 import ./arc { Arc }
+import ./joint { Joint }
 import ./point { Point }
 import ./polygon_error { Edge }
-
-// Where a ring turns. That's at two corners if only rounding keeps them apart, and otherwise both
-// points are the same.
-pub data Joint { one: Point, other: Point }
-
-pub fn Joint.has(self, point: Point) -> Bool { point == @one or point == @other }
 
 // `arc` is all of the edge, or half of it. The joints are at the ends of the whole edge.
 pub data Link { edge: Edge, joints: [Joint; 2], arc: Arc }

@@ -6,12 +6,13 @@ import ./arc { Arc }
 import ./arc_tree { ArcTree }
 import ./cell { Cell }
 import ./interior { Interior }
+import ./joint { whole_arc }
 import ./link { Link }
 import ./outline { Outline }
 import ./point { Point }
 import ./polygon_error { PolygonError }
 import ./position { Position }
-import ./ring { Ring, whole_arc }
+import ./ring { Ring }
 import ./shape { Relation, Shape }
 
 // The places that an odd number of rings enclose.
