@@ -101,34 +101,42 @@ pub fn ArcTree.leaf_of(self, place: Point) -> Int {
   leaf
 }
 
-// Calls `visit` with the arcs in each leaf whose fences pass `may_meet`, until it returns true. An
-// arc may be in several. Returns the number of the arc that it stopped at.
-pub fn ArcTree.search(self, may_meet: fn(Fence) -> Bool, visit: fn(Int, Arc) -> Bool) -> Int? {
+// Calls `act` with each arc, and its number, in each leaf whose fences pass `may_meet`. An arc that
+// was cut is in several leaves, so it may come up more than once.
+pub fn ArcTree.visit<E>(self, may_meet: fn(Fence) -> Bool, act: fn(Int, Arc) fails E) fails E {
   var at = 0
   while at < @nodes.size {
-    match @nodes[at] {
-      :region(region) => if not may_meet(region.fence) { at += region.descendants }
-      :entry(entry) => if visit(entry.number, entry.arc) { return entry.number }
-    }
+    if @nodes[at] is :entry(entry) { act(entry.number, entry.arc) }
+    at += @nodes[at].step(may_meet)
+  }
+}
 
-    at += 1
+// Says whether any arc that `visit` would come to passes a test, and stops at the first that does.
+pub fn ArcTree.any(self, may_meet: fn(Fence) -> Bool, is_wanted: fn(Arc) -> Bool) -> Bool {
+  var at = 0
+  while at < @nodes.size {
+    if @nodes[at] is :entry(entry) and is_wanted(entry.arc) { return true }
+    at += @nodes[at].step(may_meet)
   }
 
-  none
+  false
+}
+
+// How far on a search goes from here. It passes over all of a region that it can't meet.
+fn Node.step(self, may_meet: fn(Fence) -> Bool) -> Int {
+  if self is :region(region) and not may_meet(region.fence) { 1 + region.descendants } else { 1 }
 }
 
 // Counts the arcs that separate two places.
 pub fn ArcTree.count_between(self, one: Point, other: Point) -> Int {
   (start, end) = (one.direction(), other.direction())
   var numbers = List<Int>()
-  _ = @search(
+  @visit(
     fence => fence.may_meet_path(start, end),
-    (number, arc) => {
-      if arc.separates(one, other) { numbers.push(number) }
-      false
-    },
+    (number, arc) => if arc.separates(one, other) { numbers.push(number) },
   )
 
+  // An arc only counts once, however many of its leaves the way passes through.
   numbers.sort()
   numbers.dedup()
   numbers.size

@@ -17,12 +17,8 @@ fn arcs_among(ends: [(Spot, Spot)]) -> List<Arc> {
 
 fn ArcTree.visited(self, may_meet: fn(Fence) -> Bool) -> Set<Int> {
   var visited = Set<Int>()
-  stopped_at = @search(may_meet, (number, _) => {
-    visited.add(number)
-    false
-  })
-
-  expect stopped_at is none
+  @visit(may_meet, (number, _) => visited.add(number))
+  expect not @any(may_meet, _ => false)
   visited
 }
 
@@ -51,5 +47,8 @@ test "nor one that meets a cell" (ends: List<(Spot, Spot)>, spot: Spot, level: L
     for number, arc in arcs {
       if outline.meets(arc) { expect visited.has(number) }
     }
+
+    expect tree.any(fence => fence.may_meet_cell(outline), arc => outline.meets(arc))
+      == arcs.any(arc => outline.meets(arc))
   }
 }

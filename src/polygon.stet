@@ -2,12 +2,10 @@
 //
 // A place is judged by how many edges lie between it and an anchor, which is a place whose answer
 // is known. That count is exact, so it doesn't matter which anchor is used.
-import ./arc { Arc }
 import ./arc_tree { ArcTree }
+import ./border { checked_border }
 import ./cell { Cell }
 import ./interior { Interior }
-import ./joint { whole_arc }
-import ./link { Link }
 import ./outline { Outline }
 import ./point { Point }
 import ./polygon_error { PolygonError }
@@ -32,9 +30,7 @@ pub fn Polygon.new(rings: [List<Position>]) -> Polygon fails PolygonError {
   var checked = List<Ring>()
   for number, positions in rings { checked.push(Ring(number, positions)) }
 
-  links = checked.flat_map(ring => ring.links)
-  arcs = links.map(link => link.arc) + checked.flat_map(ring => ring.bridges())
-  border = checked_border(links, arcs)
+  border = checked_border(checked)
 
   // A ring only has two sides once it's known not to cross itself.
   interiors = checked.map(ring => Interior(ring))
@@ -52,43 +48,6 @@ pub fn Polygon.new(rings: [List<Position>]) -> Polygon fails PolygonError {
   Polygon { border, anchors }
 }
 
-// The arcs are those of the links, and then the bridges. A bridge needs no check, since it's so
-// short that whatever meets it is within the margin of a link's end.
-fn checked_border(links: [Link], arcs: [Arc]) -> ArcTree fails PolygonError {
-  border = ArcTree(arcs, (number, later) => {
-    if do_clash(links, number, later) { fail fault_between(links[number], links[later]) }
-  })
-
-  for number, link in links {
-    clash = border.search(
-      fence => fence.may_meet_path(link.arc.start, link.arc.end),
-      (later, _) => do_clash(links, number, later),
-    )
-    if clash is some(later) { fail fault_between(link, links[later]) }
-  }
-
-  border
-}
-
-// Edges that only touch are refused too, since rounding could have made them cross. Then a ring's
-// sides, or two polygons' shares of an area, wouldn't be what they seem.
-fn do_clash(links: [Link], number: Int, later: Int) -> Bool {
-  if not (number < later < links.size) { return false }
-
-  (one, other) = (links[number], links[later])
-  one.edge != other.edge and (one.touches(other) or one.crosses(other))
-}
-
-fn fault_between(one: Link, other: Link) -> PolygonError {
-  a = Link { ..one, arc: whole_arc(one.edge) }
-  b = Link { ..other, arc: whole_arc(other.edge) }
-  if a.crosses(b) and not a.touches(b) {
-    :edges_cross(one.edge, other.edge)
-  } else {
-    :edges_touch(one.edge, other.edge)
-  }
-}
-
 // A place right on the border may be in or out. Where polygons share that border, corner for
 // corner, it's in just one of them.
 pub fn Polygon.contains(self, position: Position) -> Bool {
@@ -101,8 +60,9 @@ pub fn Polygon.contains(self, position: Position) -> Bool {
 // micrometer of an edge may be `partial` without crossing it.
 pub fn Polygon.relation_to(self, cell: Cell) -> Relation {
   outline = Outline(cell)
-  met = @border.search(fence => fence.may_meet_cell(outline), (_, arc) => outline.meets(arc))
-  if met is not none { return :partial }
+  if @border.any(fence => fence.may_meet_cell(outline), arc => outline.meets(arc)) {
+    return :partial
+  }
 
   if @has(Point.toward(outline.center)) { :inside } else { :outside }
 }

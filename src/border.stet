@@ -1,0 +1,77 @@
+// All of a polygon's rings together, and the faults that they can have where their edges meet.
+import ./arc { Arc }
+import ./arc_tree { ArcTree }
+import ./joint { whole_arc }
+import ./link { Link }
+import ./polygon_error { PolygonError }
+import ./ring { Ring }
+
+// A bridge closes the gap between two links, within a joint.
+type Segment = link(Link) | bridge(Arc)
+
+fn Segment.arc(self) -> Arc {
+  match self {
+    :link(link) => link.arc
+    :bridge(arc) => arc
+  }
+}
+
+// Returns a tree of the rings' arcs, or fails if two of their edges clash.
+pub fn checked_border(rings: [Ring]) -> ArcTree fails PolygonError {
+  segments = segments_of(rings)
+
+  // Edges that cross can make the tree grow by the square of their number, so it checks some pairs
+  // as it grows, just to fail early. Those aren't all the pairs that can clash, since two edges may
+  // touch across a cut, and a tree of the usual size checks none.
+  tree = ArcTree(
+    segments.map(segment => segment.arc()),
+    (earlier, later) => check_pair(segments[earlier], segments[later]),
+  )
+
+  // This is the check that misses nothing.
+  for number, segment in segments {
+    arc = segment.arc()
+    tree.visit(
+      fence => fence.may_meet_path(arc.start, arc.end),
+      (later, _) => if number < later { check_pair(segment, segments[later]) },
+    )
+  }
+
+  tree
+}
+
+// The order shapes the tree, and so decides which of several faults is found first.
+fn segments_of(rings: [Ring]) -> List<Segment> {
+  var segments = List<Segment>()
+  for ring in rings {
+    for link in ring.links { segments.push(:link(link)) }
+  }
+
+  for ring in rings {
+    for arc in ring.bridges() { segments.push(:bridge(arc)) }
+  }
+
+  segments
+}
+
+// Edges that only touch are refused too, since rounding could have made them cross. Then a ring's
+// sides, or two polygons' shares of an area, wouldn't be what they seem.
+//
+// A bridge needs no check, since it's so short that whatever meets it is within the margin of a
+// link's end.
+fn check_pair(one: Segment, other: Segment) fails PolygonError {
+  if one is :link(a) and other is :link(b) and a.edge != b.edge and (a.touches(b) or a.crosses(b)) {
+    fail fault_between(a, b)
+  }
+}
+
+// It goes by the whole edges, since one that crosses another's middle only touches each half.
+fn fault_between(one: Link, other: Link) -> PolygonError {
+  a = Link { ..one, arc: whole_arc(one.edge) }
+  b = Link { ..other, arc: whole_arc(other.edge) }
+  if a.crosses(b) and not a.touches(b) {
+    :edges_cross(one.edge, other.edge)
+  } else {
+    :edges_touch(one.edge, other.edge)
+  }
+}
