@@ -15,6 +15,10 @@ import ./point { Point }
 
 const most_in_a_leaf = 8
 
+// A tree with more nodes than this for each arc is overgrown. Even awkward borders take under 2,
+// but arcs that cross can take nodes by the square of their number.
+const overgrown_nodes_per_arc = 3
+
 pub type ArcTree {
   // Each node comes just before its descendants, so a search passes over them in one step.
   nodes: List<Node>,
@@ -33,23 +37,24 @@ data Region { fence: Fence, descendants: Size, leaves_before: Size }
 // `number` is the arc's place in the list that the tree was made from.
 data Entry { number: Int, arc: Arc }
 
-// Arcs that cross can need leaves by the square of their number. So once the tree is large, `check`
-// gets the numbers of each two arcs that share a new leaf, and can stop the work by failing.
-pub fn ArcTree.new<E>(arcs: [Arc], check: fn(Int, Int) fails E) -> ArcTree fails E {
-  // The seed changes no answer.
-  var tree = ArcTree { nodes: [], middles: [] }, rng = random.new(0)
-  tree.add(arcs, pieces_of(arcs), Vec3.zero(), edit rng, check)
-  tree
+// Once the tree is overgrown, `on_overgrowth` gets the numbers of the arcs in each new leaf, and
+// can stop the work by failing.
+pub fn ArcTree.new<E>(arcs: [Arc], on_overgrowth: fn([Int]) fails E) -> ArcTree fails E {
+  // The seed changes no answer, except which of a border's several faults is found first.
+  var builder = Builder { arcs, rng: random.new(0) }
+  builder.add(pieces_of(arcs), Vec3.zero(), on_overgrowth)
+  ArcTree { nodes: take builder.nodes, middles: take builder.middles }
 }
 
+data Builder { arcs: [Arc], rng: Rng, nodes: List<Node> = [], middles: List<Point> = [] }
+
+// Adds the region that holds these pieces, and all of its descendants.
 // allow(deep-input): Each call cuts off a share of the pieces.
-fn ArcTree.add<E>(
+fn Builder.add<E>(
   edit self,
-  arcs: [Arc],
   take pieces: List<Piece>,
   last_cut: Vec3<F64>,
-  edit rng: Rng,
-  check: fn(Int, Int) fails E,
+  on_overgrowth: fn([Int]) fails E,
 ) fails E {
   claim terminates
 
@@ -61,28 +66,25 @@ fn ArcTree.add<E>(
   }
 
   @nodes.push(:region(region))
-  if count > most_in_a_leaf and choose_cut(pieces, edit rng) is some(cut) {
+  if count > most_in_a_leaf and choose_cut(pieces, edit @rng) is some(cut) {
     (left, right) = divide(pieces, cut)
     if max(left.size, right.size) >= count { panic("a cut has a whole piece on each side") }
 
-    @add(arcs, left, cut, edit rng, check)
-    @add(arcs, right, -cut, edit rng, check)
+    @add(left, cut, on_overgrowth)
+    @add(right, -cut, on_overgrowth)
   } else {
-    @add_leaf(arcs, pieces, check)
+    if @is_overgrown() { on_overgrowth(pieces.map(piece => piece.number)) }
+    @fill_leaf(pieces)
   }
 
   @nodes[at] = :region(Region { ..region, descendants: @nodes.size - at - 1 })
 }
 
-fn ArcTree.add_leaf<E>(edit self, arcs: [Arc], pieces: [Piece], check: fn(Int, Int) fails E)
-    fails E {
-  is_large = @nodes.size > 3 * arcs.size
-  for at, piece in pieces {
-    if is_large {
-      for earlier in pieces[..at] { check(earlier.number, piece.number) }
-    }
+fn Builder.is_overgrown(self) -> Bool { @nodes.size > overgrown_nodes_per_arc * @arcs.size }
 
-    arc = arcs.get(piece.number) else panic("a piece has an arc")
+fn Builder.fill_leaf(edit self, pieces: [Piece]) {
+  for piece in pieces {
+    arc = @arcs.get(piece.number) else panic("a piece has an arc")
     @nodes.push(:entry(Entry { number: piece.number, arc }))
   }
 
@@ -106,8 +108,12 @@ pub fn ArcTree.leaf_of(self, place: Point) -> Int {
 pub fn ArcTree.visit<E>(self, may_meet: fn(Fence) -> Bool, act: fn(Int, Arc) fails E) fails E {
   var at = 0
   while at < @nodes.size {
-    if @nodes[at] is :entry(entry) { act(entry.number, entry.arc) }
-    at += @nodes[at].step(may_meet)
+    match @nodes[at] {
+      :region(region) => if not may_meet(region.fence) { at += region.descendants }
+      :entry(entry) => act(entry.number, entry.arc)
+    }
+
+    at += 1
   }
 }
 
@@ -115,16 +121,15 @@ pub fn ArcTree.visit<E>(self, may_meet: fn(Fence) -> Bool, act: fn(Int, Arc) fai
 pub fn ArcTree.any(self, may_meet: fn(Fence) -> Bool, is_wanted: fn(Arc) -> Bool) -> Bool {
   var at = 0
   while at < @nodes.size {
-    if @nodes[at] is :entry(entry) and is_wanted(entry.arc) { return true }
-    at += @nodes[at].step(may_meet)
+    match @nodes[at] {
+      :region(region) => if not may_meet(region.fence) { at += region.descendants }
+      :entry(entry) => if is_wanted(entry.arc) { return true }
+    }
+
+    at += 1
   }
 
   false
-}
-
-// How far on a search goes from here. It passes over all of a region that it can't meet.
-fn Node.step(self, may_meet: fn(Fence) -> Bool) -> Int {
-  if self is :region(region) and not may_meet(region.fence) { 1 + region.descendants } else { 1 }
 }
 
 // Counts the arcs that separate two places.

@@ -24,7 +24,7 @@ fn ArcTree.visited(self, may_meet: fn(Fence) -> Bool) -> Set<Int> {
 
 test "a search misses no arc that's on a path" (ends: List<(Spot, Spot)>, from: Spot, to: Spot) {
   (arcs, path) = (arcs_among(ends), arc_between(from, to))
-  tree = ArcTree(arcs, (_, _) => {})
+  tree = ArcTree(arcs, _ => {})
   visited = tree.visited(fence => fence.may_meet_path(path.start, path.end))
   for number, arc in arcs {
     is_near = arc.is_near(path.start)
@@ -40,7 +40,7 @@ test "a search misses no arc that's on a path" (ends: List<(Spot, Spot)>, from: 
 
 test "nor one that meets a cell" (ends: List<(Spot, Spot)>, spot: Spot, level: Level) {
   arcs = arcs_among(ends)
-  tree = ArcTree(arcs, (_, _) => {})
+  tree = ArcTree(arcs, _ => {})
   for place in ends.first_items(4).map(pair => pair.1) + [spot] {
     outline = Outline(Cell.at(place.position(), level))
     visited = tree.visited(fence => fence.may_meet_cell(outline))

@@ -20,29 +20,34 @@ fn Segment.arc(self) -> Arc {
 pub fn checked_border(rings: [Ring]) -> ArcTree fails PolygonError {
   segments = segments_of(rings)
 
-  // Edges that cross can make the tree grow by the square of their number, so it checks some pairs
-  // as it grows, just to fail early. Those aren't all the pairs that can clash, since two edges may
-  // touch across a cut, and a tree of the usual size checks none.
-  tree = ArcTree(
-    segments.map(segment => segment.arc()),
-    (earlier, later) => check_pair(segments[earlier], segments[later]),
-  )
+  // Edges that cross could take minutes to index. So an overgrown tree has its new leaves checked
+  // at once, just to fail early. That can't stand in for the full check, since most trees are never
+  // overgrown, and two edges may touch across a cut.
+  tree = ArcTree(segments.map(segment => segment.arc()), leaf => check_leaf(segments, leaf))
+  check_all(segments, tree)
+  tree
+}
 
-  // This is the check that misses nothing.
+fn check_leaf(segments: [Segment], numbers: [Int]) fails PolygonError {
+  for at, later in numbers {
+    for earlier in numbers[..at] { check_pair(segments[earlier], segments[later]) }
+  }
+}
+
+fn check_all(segments: [Segment], tree: ArcTree) fails PolygonError {
   for number, segment in segments {
-    arc = segment.arc()
+    :link(link) = segment else continue
     tree.visit(
-      fence => fence.may_meet_path(arc.start, arc.end),
+      fence => fence.may_meet_path(link.arc.start, link.arc.end),
       (later, _) => if number < later { check_pair(segment, segments[later]) },
     )
   }
-
-  tree
 }
 
 // The order shapes the tree, and so decides which of several faults is found first.
 fn segments_of(rings: [Ring]) -> List<Segment> {
   var segments = List<Segment>()
+  segments.reserve(rings.sum(ring => ring.links.size))
   for ring in rings {
     for link in ring.links { segments.push(:link(link)) }
   }

@@ -9,18 +9,19 @@ import ./shape { margin }
 // rounding.
 const leeway = 1.5 * margin + 2.0 * overhang
 
-// Each side is the unit vector that points in from it, or zero if that side is open.
-pub type Fence { sides: [Vec3<F64>; 5] }
+// The cut that parted the pieces from the rest, and four sides that fit them closely. Each is the
+// unit vector that points in from it, or zero if it's open.
+pub type Fence { cut: Vec3<F64>, sides: [Vec3<F64>; 4] }
 
-// The first side is `cut`, which the pieces are to the left of. The others are turned to lie along
-// the longest piece, so that they fit long edges that run side by side.
+// The pieces are to the left of `cut`. The sides are turned to lie along the longest piece, so that
+// they fit long edges that run side by side.
 pub fn Fence.around(pieces: [Piece], cut: Vec3<F64>) -> Fence {
-  open = Fence { sides: [cut, Vec3.zero(), Vec3.zero(), Vec3.zero(), Vec3.zero()] }
+  open = Fence { cut, sides: [Vec3.zero(); 4] }
   guide = pieces.max_by(piece => (piece.end - piece.start).length_squared()) else return open
   up = (guide.start + guide.end).normalize_or_zero()
   (left, right) = fit(pieces, up, guide.normal) else return open
   (front, back) = fit(pieces, up, guide.normal.cross(up)) else return open
-  Fence { sides: [cut, left, right, front, back] }
+  Fence { cut, sides: [left, right, front, back] }
 }
 
 // Returns two sides, which lean from `up` along the axis as little and as much as any piece does.
@@ -41,20 +42,22 @@ fn fit(pieces: [Piece], up: Vec3<F64>, axis: Vec3<F64>) -> (Vec3<F64>, Vec3<F64>
 }
 
 // Says whether a direction is on the far side of the cut.
-pub fn Fence.cuts_off(self, direction: Vec3<F64>) -> Bool { @sides[0].dot(direction) < 0.0 }
+pub fn Fence.cuts_off(self, direction: Vec3<F64>) -> Bool { @cut.dot(direction) < 0.0 }
+
+fn Fence.bounds(self) -> [Vec3<F64>; 5] { [@cut, @sides[0], @sides[1], @sides[2], @sides[3]] }
 
 // It's never false of a cell that comes within the margin of a piece, though it may be true of some
 // that don't.
 pub fn Fence.may_meet_cell(self, outline: Outline) -> Bool {
-  @sides.all(side => outline.edges.any(edge => side.dot(edge.start) + leeway >= 0.0))
+  @bounds().all(bound => outline.edges.any(edge => bound.dot(edge.start) + leeway >= 0.0))
 }
 
 // The same, of the path between two unit vectors.
 pub fn Fence.may_meet_path(self, start: Vec3<F64>, end: Vec3<F64>) -> Bool {
   // These are shares of the way along.
   var enters = 0.0, leaves = 1.0
-  for side in @sides {
-    (before, after) = (side.dot(start) + leeway, side.dot(end) + leeway)
+  for bound in @bounds() {
+    (before, after) = (bound.dot(start) + leeway, bound.dot(end) + leeway)
     if before < 0.0 and after < 0.0 { return false }
     if before < 0.0 { enters = max(enters, before / (before - after)) }
     if after < 0.0 { leaves = min(leaves, before / (before - after)) }

@@ -26,6 +26,7 @@ pub fn legs_of(edges: [Edge]) -> List<Leg> {
   first = edges.find_where(edge => not is_short(whole_arc(edge))) else return []
 
   var legs = List<Leg>()
+  legs.reserve(edges.size)
   for step in 0..edges.size {
     edge = edges[(first + step) % edges.size]
     arc = whole_arc(edge)

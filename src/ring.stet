@@ -64,6 +64,7 @@ fn from_opposite(arc: Arc) -> F64 { (arc.start + arc.end).length() }
 // A leg makes one link, or two if it has to be halved.
 fn links_of(legs: [Leg]) -> List<Link> {
   var links = List<Link>(), start = legs[legs.size - 1].end
+  links.reserve(legs.size)
   for leg in legs {
     whole = Link { edge: leg.edge, joints: [start, leg.end], arc: leg.arc }
     if from_opposite(leg.arc) < nearly_opposite {
