@@ -51,16 +51,19 @@ pub fn BoundingBox.new(south: F64, west: F64, north: F64, east: F64) -> Bounding
     return BoundingBox { south, west: -180.0, north, east: 180.0 }
   }
 
-  // Two ways to write one meridian can wrap to different floats. The box takes the short way
-  // between them, so that it has the places that are written either way.
   (start, end) = (within_half_a_turn(west), within_half_a_turn(east))
-  is_long_way = -180.0 < end - start < 0.0 or end - start > 180.0
-  if east - west == -360.0 and is_long_way {
+
+  // Sides that are a turn apart are one meridian, but can wrap to different floats. The box takes
+  // the short way between them, so that it has the places that are written either way.
+  if east - west == -360.0 and is_long_way(start, end) {
     return BoundingBox { south, west: end, north, east: start }
   }
 
   BoundingBox { south, west: start, north, east: end }
 }
+
+// Says whether it's over half a turn eastward from one wrapped longitude to another.
+fn is_long_way(from: F64, to: F64) -> Bool { -180.0 < to - from < 0.0 or to - from > 180.0 }
 
 // The sides count as part of the box, and so does a pole that it reaches.
 pub fn BoundingBox.contains(self, position: Position) -> Bool {
@@ -98,20 +101,32 @@ fn BoundingBox.has_longitude(self, longitude: F64) -> Bool {
 pub fn BoundingBox.relation_to(self, cell: Cell) -> Relation {
   outline = Outline(cell)
   (latitude, longitude) = degrees_of(outline.center)
+  if @south_or_north_meets(outline, latitude) or @west_or_east_meets(outline) { return :partial }
 
+  if @has(latitude, longitude) { :inside } else { :outside }
+}
+
+// Takes the latitude of the cell's center too.
+fn BoundingBox.south_or_north_meets(self, outline: Outline, center: F64) -> Bool {
   // A parallel can only reach the cell if it's this near to the center. An arc of less than half a
   // turn is under twice as long as its chord.
   reach = (2.0 * (outline.radius + margin)).to_degrees()
 
-  // There's nothing beyond a side at a pole, or beside a box that has every longitude.
-  is_on_border = (@south > -90.0
-      and (@south - latitude).abs() <= reach
-      and @parallel_meets(@south, outline))
-    or (@north < 90.0 and (@north - latitude).abs() <= reach and @parallel_meets(@north, outline))
-    or (@west > -180.0 and (@meridian_meets(@west, outline) or @meridian_meets(@east, outline)))
-
-  if is_on_border { :partial } else if @has(latitude, longitude) { :inside } else { :outside }
+  // Each side is paired with its own pole. If it's there, nothing is beyond it, so it's no border.
+  [(@south, -90.0), (@north, 90.0)].any(
+    ((side, pole)) => side != pole
+      and (side - center).abs() <= reach
+      and @parallel_meets(side, outline)
+  )
 }
+
+// A box with every longitude has nothing beside it, so its west and east are no border.
+fn BoundingBox.west_or_east_meets(self, outline: Outline) -> Bool {
+  not @has_every_longitude()
+    and (@meridian_meets(@west, outline) or @meridian_meets(@east, outline))
+}
+
+fn BoundingBox.has_every_longitude(self) -> Bool { @west == -180.0 and @east == 180.0 }
 
 // The side is taken in two halves, since it may run from pole to pole.
 fn BoundingBox.meridian_meets(self, longitude: F64, outline: Outline) -> Bool {
