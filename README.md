@@ -182,7 +182,7 @@ These hold of a covering of a circle, a box or a polygon. They take the shape's 
 - A covering's ranges are in order and don't overlap. A cell at its finest level, or a finer one, has its number in a range just if it's in one of the covering's cells, and the two have the same mark.
 
 ### Proved from one assumption
-The assumption is that `relation_to` never calls one of a place's cells outside if the shape `contains` the place, or inside if it doesn't. That's `cells_agree` in src/shape.stet, and **it's only tested.** From it, src/covering_laws.stet and src/scan_laws.stet prove the rules below, for circles, boxes and polygons.
+The assumption is that `relation_to` never calls one of a place's cells outside if the shape `contains` the place, or inside if it doesn't. That's `cells_agree` in src/shape.stet, and **it's only tested.** From it, src/covering/ proves the rules below, for circles, boxes and polygons.
 
 With a covering from `Covering.of` or `Covering`, and a place that's stored at its `finest_level` or a finer one:
 - If the shape contains the place, its cell is in one of the covering's cells.

@@ -1,16 +1,16 @@
 // The laws of scans and lookups, for each of the package's shapes. By itself, a generic law is only
 // proved for a sample type.
-import ./bounding_box { BoundingBox }
-import ./cell { Cell }
-import ./circle { Circle }
-import ./covering {
+import ../bounding_box { BoundingBox }
+import ../cell { Cell }
+import ../circle { Circle }
+import ../covering {
   Budget, Covering, a_scan_finds_just_the_shape, lookups_find_just_the_shape, times_found,
   times_looked_up,
 }
-import ./polygon { Polygon }
-import ./position { Position }
-import ./shape { cells_agree }
-import ./square { Level }
+import ../polygon { Polygon }
+import ../position { Position }
+import ../shape { cells_agree }
+import ../square { Level }
 
 // `place` is stored at `level`, and its table is searched with the other two.
 pub data Search { budget: Budget, finest_level: Level, place: Position, level: Level }

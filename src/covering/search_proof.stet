@@ -35,28 +35,6 @@ spec fn Draft.is_cover_below(self, shape: any Shape, end: Int) -> Bool {
   }
 }
 
-// How many cells of a level aren't judged to be outside the shape.
-spec fn touched_count(shape: any Shape, level: Level) -> Int {
-  touched_below(shape, level, Int.max_value())
-}
-
-// The same, of the cells that are numbered below `end`.
-spec fn touched_below(shape: any Shape, level: Level, end: Int) -> Int {
-  claim result >= 0
-
-  if end <= 0 {
-    0
-  } else {
-    touched_below(shape, level, end - 1) + Int(is_touched(shape, level, end - 1))
-  }
-}
-
-spec fn is_touched(shape: any Shape, level: Level, id: Int) -> Bool {
-  any cell: Cell {
-    cell.id == id and cell.level() == level and shape.relation_to(cell) != :outside
-  }
-}
-
 // All that the draft records about its cells is true.
 spec fn Draft.is_sound(self, shape: any Shape) -> Bool {
   (every covered in @settled {
@@ -146,13 +124,6 @@ proof fn ends_are_odd() {
   claim every cell: Cell { cell.first_id() % 2 == 1 and cell.last_id() % 2 == 1 }
   claim every cell: Cell {
     if cell.level() == max_level { cell.id % 2 == 1 }
-  }
-}
-
-// Joining two ranges takes in the one number between them, which can only be a coarser cell's.
-proof fn a_gap_is_coarser(cell: Cell) {
-  claim every other: Cell {
-    if other.id + 1 == cell.first_id() { other.level() < cell.level() }
   }
 }
 
