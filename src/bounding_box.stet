@@ -6,7 +6,7 @@ import ./cell { Cell }
 import ./outline { Outline }
 import ./point { Point }
 import ./position { Position, PositionError, degrees_of, direction_of, within_half_a_turn }
-import ./shape { Relation, Shape, margin }
+import ./shape { Relation, Shape, cells_agree, margin }
 
 // The sides are in degrees, and the box runs eastward from `west`. Its longitudes are wrapped as a
 // position's are, except that a box with every longitude runs from -180 to 180.
@@ -165,4 +165,9 @@ fn nearest_longitudes(latitude: F64, normal: Vec3<F64>) -> (F64, F64) {
 pub BoundingBox is Shape {
   fn contains(self, position: Position) -> Bool { @contains(position) }
   fn relation_to(self, cell: Cell) -> Relation { @relation_to(cell) }
+}
+
+// The assumption in shape.stet, for a box. bounding_box.tests tries it at the sides.
+pub proof fn cells_always_agree(south: F64, west: F64, north: F64, east: F64, place: Position) {
+  tested claim if BoundingBox(south, west, north, east) returns box { cells_agree(box, place) }
 }

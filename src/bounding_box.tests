@@ -1,7 +1,6 @@
 // Tries what the proofs assume of a box, with places that are on its sides and on a cell's edge at
 // once.
 import ./samples { Descent, Spot, jittered }
-import ./shape { cells_agree }
 
 fn box_between(a: Position, b: Position) -> BoundingBox {
   BoundingBox(min(a.latitude, b.latitude), a.longitude, max(a.latitude, b.latitude), b.longitude)

@@ -75,8 +75,7 @@ pub Circle is Shape {
   fn relation_to(self, cell: Cell) -> Relation { @relation_to(cell) }
 }
 
-// This is all that the laws in covering/ assume of a circle. The prover can't follow sines and
-// cosines, so circle.tests tries it where it's closest to being false.
+// The assumption in shape.stet, for a circle. circle.tests tries it at the rim.
 pub proof fn cells_always_agree(center: Position, radius: F64, place: Position) {
   tested claim if Circle(center, radius) returns circle { cells_agree(circle, place) }
 }

@@ -8,7 +8,7 @@ import ./point { Point }
 import ./polygon_error { PolygonError }
 import ./position { Position }
 import ./ring { Ring }
-import ./shape { Relation, Shape }
+import ./shape { Relation, Shape, cells_agree }
 
 // The places that an odd number of rings enclose.
 pub type Polygon { border: ArcTree }
@@ -51,4 +51,10 @@ pub fn Polygon.relation_to(self, cell: Cell) -> Relation {
 pub Polygon is Shape {
   fn contains(self, position: Position) -> Bool { @contains(position) }
   fn relation_to(self, cell: Cell) -> Relation { @relation_to(cell) }
+}
+
+// The assumption in shape.stet, for a polygon. Few generated rings make one, so polygon.tests draws
+// its own, and tries it at their borders.
+pub proof fn cells_always_agree(rings: List<List<Position>>, place: Position) {
+  tested claim if Polygon(rings) returns polygon { cells_agree(polygon, place) }
 }

@@ -4,7 +4,6 @@ import random
 
 import ../tests/drawings { Sheet, blurred, tidy_scribble }
 import ./samples { Descent, jittered }
-import ./shape { cells_agree }
 
 test "cells agree with a polygon that has a cell's own corners" (descent: Descent) {
   cell = descent.cell()

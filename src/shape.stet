@@ -23,6 +23,9 @@ pub trait Shape {
 }
 
 // Says that none of a place's cells is judged to be on the other side of the border from the place.
+//
+// That's all that the laws in covering/ assume of a circle, a box or a polygon. The prover can't
+// follow sines and cosines, so each shape states it as a tested claim, `cells_always_agree`.
 // This is code, and not a spec function, so that tests can try the very thing that proofs assume.
 internal fn cells_agree(shape: any Shape, place: Position) -> Bool {
   other_side: Relation = if shape.contains(place) { :outside } else { :inside }

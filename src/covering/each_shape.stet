@@ -1,5 +1,5 @@
 // The laws of scans and lookups, for each of the package's shapes. By itself, a generic law is only
-// proved for a sample type.
+// proved for a sample type. Nothing imports this file, but `stet prove` finds it.
 import ../bounding_box { BoundingBox }
 import ../cell { Cell }
 import ../circle { Circle }
@@ -9,85 +9,68 @@ import ../covering {
 }
 import ../polygon { Polygon }
 import ../position { Position }
-import ../shape { cells_agree }
+import ../shape { Shape, cells_agree }
 import ../square { Level }
 
-// `place` is stored at `level`, and its table is searched with the other two.
-pub data Search { budget: Budget, finest_level: Level, place: Position, level: Level }
-  where level >= finest_level
+// A scan takes `place` to be stored at `stored_level`, and has no use for `coarsest`. Lookups take
+// it to be filed at every level from `coarsest` to `finest`.
+pub data Search {
+  budget: Budget,
+  coarsest: Level,
+  finest: Level,
+  place: Position,
+  stored_level: Level,
+}
 
-pub proof fn a_scan_finds_just_the_circle(circle: Circle, search: Search) {
+pub proof fn searches_find_just_the_circle(circle: Circle, search: Search) {
   require cells_agree(circle, search.place)
 
-  spec ranges = Covering(circle, search.budget, search.finest_level).ranges()
-  spec is_in = circle.contains(search.place)
+  claim is_scan_right(circle, search) and are_lookups_right(circle, search)
 
-  claim times_found(ranges, Cell.at(search.place, search.level).id, is_in) == Int(is_in)
-
-  a_scan_finds_just_the_shape(
-    circle, search.budget, search.finest_level, search.place, search.level,
-  )
+  both_laws_apply(circle, search)
 }
 
-pub proof fn a_scan_finds_just_the_box(box: BoundingBox, search: Search) {
+pub proof fn searches_find_just_the_box(box: BoundingBox, search: Search) {
   require cells_agree(box, search.place)
 
-  spec ranges = Covering.of(box, search.budget, search.finest_level).ranges()
-  spec is_in = box.contains(search.place)
+  claim is_scan_right(box, search) and are_lookups_right(box, search)
 
-  claim times_found(ranges, Cell.at(search.place, search.level).id, is_in) == Int(is_in)
-
-  a_scan_finds_just_the_shape(box, search.budget, search.finest_level, search.place, search.level)
+  both_laws_apply(box, search)
 }
 
-pub proof fn a_scan_finds_just_the_polygon(polygon: Polygon, search: Search) {
+pub proof fn searches_find_just_the_polygon(polygon: Polygon, search: Search) {
   require cells_agree(polygon, search.place)
 
-  spec ranges = Covering.of(polygon, search.budget, search.finest_level).ranges()
-  spec is_in = polygon.contains(search.place)
+  claim is_scan_right(polygon, search) and are_lookups_right(polygon, search)
 
-  claim times_found(ranges, Cell.at(search.place, search.level).id, is_in) == Int(is_in)
-
-  a_scan_finds_just_the_shape(
-    polygon, search.budget, search.finest_level, search.place, search.level,
-  )
+  both_laws_apply(polygon, search)
 }
 
-// `place` is filed at every level from `coarsest` to `finest`, and searched for at the same levels.
-pub data Lookup { budget: Budget, coarsest: Level, finest: Level, place: Position }
-
-pub proof fn lookups_find_just_the_circle(circle: Circle, lookup: Lookup) {
-  require cells_agree(circle, lookup.place)
-
-  spec is_in = circle.contains(lookup.place)
-
-  claim if Covering.between(circle, lookup.budget, lookup.coarsest, lookup.finest) returns found {
-    times_looked_up(found.cells, lookup.coarsest, lookup.finest, lookup.place, is_in) == Int(is_in)
+pub spec fn is_scan_right(shape: any Shape, search: Search) -> Bool {
+  Search { budget, finest, place, stored_level, .. } = search
+  (ranges, is_in) = (Covering.of(shape, budget, finest).ranges(), shape.contains(place))
+  if stored_level >= finest {
+    times_found(ranges, Cell.at(place, stored_level).id, is_in) == Int(is_in)
   }
-
-  lookups_find_just_the_shape(circle, lookup.budget, lookup.coarsest, lookup.finest, lookup.place)
 }
 
-pub proof fn lookups_find_just_the_box(box: BoundingBox, lookup: Lookup) {
-  require cells_agree(box, lookup.place)
-
-  spec is_in = box.contains(lookup.place)
-
-  claim if Covering.between(box, lookup.budget, lookup.coarsest, lookup.finest) returns found {
-    times_looked_up(found.cells, lookup.coarsest, lookup.finest, lookup.place, is_in) == Int(is_in)
+pub spec fn are_lookups_right(shape: any Shape, search: Search) -> Bool {
+  Search { budget, coarsest, finest, place, .. } = search
+  is_in = shape.contains(place)
+  if Covering.between(shape, budget, coarsest, finest) returns covering {
+    times_looked_up(covering.cells, coarsest, finest, place, is_in) == Int(is_in)
   }
-
-  lookups_find_just_the_shape(box, lookup.budget, lookup.coarsest, lookup.finest, lookup.place)
 }
 
-pub proof fn lookups_find_just_the_polygon(polygon: Polygon, lookup: Lookup) {
-  require cells_agree(polygon, lookup.place)
+proof fn both_laws_apply(shape: any Shape, search: Search) {
+  require cells_agree(shape, search.place)
 
-  spec is_in = polygon.contains(lookup.place)
+  claim is_scan_right(shape, search) and are_lookups_right(shape, search)
 
-  claim if Covering.between(polygon, lookup.budget, lookup.coarsest, lookup.finest) returns found {
-    times_looked_up(found.cells, lookup.coarsest, lookup.finest, lookup.place, is_in) == Int(is_in)
+  Search { budget, coarsest, finest, place, stored_level } = search
+  if stored_level >= finest {
+    a_scan_finds_just_the_shape(shape, budget, finest, place, stored_level)
   }
 
-  lookups_find_just_the_shape(polygon, lookup.budget, lookup.coarsest, lookup.finest, lookup.place)
+  lookups_find_just_the_shape(shape, budget, coarsest, finest, place)
 }
