@@ -3,6 +3,8 @@
 import math { tau }
 import spherecells { Cell, Covering, Polygon, Position, max_level }
 
+import ../tests/helpers/rings { positions, refusal }
+
 const corner_count = 100_000
 
 data Wrong { problem: Text }
@@ -43,10 +45,6 @@ fn cog(inner_radius: F64) -> List<Position> {
   ring((k, _) => if k % 2 == 0 { inner_radius } else { 4.0 })
 }
 
-fn positions(corners: [(F64, F64)]) -> List<Position> {
-  corners.map(((latitude, longitude)) => Position(latitude, longitude))
-}
-
 fn even_strips(first_corner: Int) -> List<List<Position>> {
   List.filled_by(14_285, k => {
     (x, d) = (F64(k) / 14_285.0, 0.5 / 14_285.0)
@@ -72,11 +70,6 @@ fn plaid() -> List<List<Position>> {
     strip = [(0.0, x), (0.0, x + d), (1.0, x + d), (1.0, x)]
     positions(strip.map(((a, b)) => if k % 2 == 0 { (a, b) } else { (b, a) }))
   })
-}
-
-fn is_refused(rings: [List<Position>]) -> Bool {
-  _ = Polygon(rings) catch _ { return true }
-  false
 }
 
 data Grid { south: F64, west: F64, step: F64, rows: Int, columns: Int }
@@ -131,5 +124,5 @@ fn main() {
 
   near_strip = [(0.005, 1e-7), (0.005, 3e-7)]
   time("ragged strips", () => answers(ragged_strips(), near_strip) == [true, false])
-  time("refusing a plaid", () => is_refused(plaid()))
+  time("refusing a plaid", () => refusal(plaid()) is not none)
 }

@@ -2,7 +2,7 @@
 // cell's edge at once. Only the margin for rounding keeps it true there.
 import random
 
-import ../tests/plain { half_way_around }
+import ../tests/helpers/plain { half_way_around }
 import ./samples { Descent, Spot, jittered }
 import ./square { Level }
 

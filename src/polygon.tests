@@ -2,7 +2,7 @@
 // edge at once.
 import random
 
-import ../tests/drawings { Sheet, blurred, tidy_scribble }
+import ../tests/helpers/drawings { Sheet, blurred, tidy_scribble }
 import ./samples { Descent, jittered }
 
 test "cells agree with a polygon that has a cell's own corners" (descent: Descent) {

@@ -4,9 +4,7 @@ import random
 import spherecells { BoundingBox, Cell, Covering, IdRange, Level, Position, earth_radius }
 
 import ../src/samples { Descent, Spot, all_cells }
-import ./plain
-
-const micrometer = 1e-6
+import ./helpers/plain { micrometer }
 
 fn degrees(meters: F64) -> F64 { (meters / earth_radius).to_degrees() }
 

@@ -2,10 +2,11 @@
 import spherecells { BoundingBox, BoxError, Cell, Position }
 
 import ../src/samples { Spot }
+import ./helpers/places { louvre }
 
 test "a box in Paris has the Louvre and its own corner, but not the Eiffel Tower" {
   box = BoundingBox(48.85, 2.33, 48.87, 2.36)
-  expect box.contains(Position(48.8606, 2.3376)) and box.contains(Position(48.85, 2.33))
+  expect box.contains(louvre()) and box.contains(Position(48.85, 2.33))
   expect not box.contains(Position(48.8584, 2.2945))
 }
 

@@ -2,9 +2,7 @@
 import spherecells { BadRadius, Cell, Circle, Level, Position }
 
 import ../src/samples { Descent, Spot, all_cells }
-import ./plain { half_way_around }
-
-const micrometer = 1e-6
+import ./helpers/plain { half_way_around, micrometer }
 
 expect Circle(Position(0.0, 0.0), each(-1e-9, -F64.infinity(), F64.nan())) fails BadRadius { .. }
 expect Circle(Position(0.0, 0.0), F64(0.0).nextafter(-1.0)) fails BadRadius { .. }

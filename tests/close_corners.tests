@@ -4,9 +4,9 @@ import random
 import spherecells { Polygon, Position }
 
 import ../src/samples { jittered }
-import ./drawings { Sheet, blurred, scribble, tidy_scribble }
-import ./plain
-import ./zones { positions, ring, shuffled }
+import ./helpers/drawings { Sheet, blurred, scribble, tidy_scribble }
+import ./helpers/plain
+import ./helpers/rings { positions, refusal, ring, shuffled }
 
 test "a ring that's drawn with sines and cosines closes, wherever it starts" {
   corners = List.filled_by(65, k => {
@@ -38,16 +38,11 @@ test "such a ring is still refused for any other fault" {
   expect Polygon([bow]) fails :edges_cross(_, _)
 }
 
-fn is_accepted(rings: [List<Position>]) -> Bool {
-  _ = Polygon(rings) catch _ { return false }
-  true
-}
-
 test "close corners never decide whether a drawing is refused" (sheet: Sheet, seed: u64) {
   var rng = random.new(seed)
   for _ in 0..20 {
     drawing = scribble(edit rng)
-    expect is_accepted(blurred(sheet.rings(drawing), edit rng)) == drawings.is_tidy(drawing)
+    expect (refusal(blurred(sheet.rings(drawing), edit rng)) is none) == drawings.is_tidy(drawing)
   }
 }
 

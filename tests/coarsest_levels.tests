@@ -4,11 +4,7 @@ import spherecells {
 }
 
 import ../src/samples { all_cells }
-import ./zones { manhattan }
-
-fn louvre() -> Position { Position(48.8606, 2.3376) }
-
-fn paris() -> Circle { Circle(Position(48.8566, 2.3522), 5000.0) }
+import ./helpers/places { around_paris, louvre, manhattan }
 
 fn globe() -> BoundingBox { BoundingBox(-90.0, -180.0, 90.0, 180.0) }
 
@@ -27,23 +23,24 @@ fn around_louvre(covering: Covering) -> List<(Int, Level, Bool)> {
 }
 
 test "with budget to spare, a coarsest level that no cell is coarser than changes nothing" {
-  covering = Covering.of(paris(), 500, 14)
+  covering = Covering.of(around_paris(5000.0), 500, 14)
   expect covering.cells.size == 138 and covering.ranges().size == 63
   expect covering.cells.count(covered => covered.is_inside) == 54
   expect around_louvre(covering) == [(1_295_237_410_623_324_160, 11, true)]
-  expect Covering.between(paris(), 500, each(0, 11), 14).cells == covering.cells
+  expect Covering.between(around_paris(5000.0), 500, each(0, 11), 14).cells == covering.cells
 }
 
 test "coarser cells are split, and the ranges stay" {
-  covering = Covering.between(paris(), budget: 500, coarsest_level: 13, finest_level: 14)
+  covering =
+    Covering.between(around_paris(5000.0), budget: 500, coarsest_level: 13, finest_level: 14)
   expect covering.cells.size == 180
   expect tally(covering, 13) == (67, 67) and tally(covering, 14) == (113, 29)
   expect around_louvre(covering) == [(1_295_237_380_558_553_088, 13, true)]
-  expect covering.ranges() == Covering.of(paris(), 500, 14).ranges()
+  expect covering.ranges() == Covering.of(around_paris(5000.0), 500, 14).ranges()
 }
 
 test "a circle is covered at one level" {
-  covering = Covering.between(paris(), 500, 13, 13)
+  covering = Covering.between(around_paris(5000.0), 500, 13, 13)
   expect covering.cells.size == 109 and tally(covering, 13) == (109, 67)
   expect covering.cells[0].cell.id == 1_295_236_839_392_673_792
   expect covering.cells[108].cell.id == 1_295_238_943_926_648_832
@@ -76,18 +73,17 @@ test "a point is its one cell at level 29" {
 }
 
 test "a coarsest level that's finer than the finest is refused, whatever the budget" {
-  expect Covering.between(paris(), each(500, 6), 14, 13) fails :levels_reversed(14, 13)
+  expect Covering.between(around_paris(5000.0), each(500, 6), 14, 13) fails :levels_reversed(14, 13)
 }
 
 test "a budget that's one short of the coarsest level's cells is refused" {
   finest_level = each(13, 16, 29)
-  expect Covering.between(paris(), 109, 13, finest_level).cells.size == 109
-  expect Covering.between(paris(), 108, 13, finest_level) fails :over_budget(108, 13)
+  expect Covering.between(around_paris(5000.0), 109, 13, finest_level).cells.size == 109
+  expect Covering.between(around_paris(5000.0), 108, 13, finest_level) fails :over_budget(108, 13)
 }
 
 test "a budget of 500 at level 13 has room for 11 km around Paris, and not for 12" {
-  center = Position(48.8566, 2.3522)
-  (smaller, larger) = (Circle(center, 11_000.0), Circle(center, 12_000.0))
+  (smaller, larger) = (around_paris(11_000.0), around_paris(12_000.0))
   expect Covering.between(smaller, 1000, 13, 13).cells.size == 460
   expect Covering.between(larger, 1000, 13, 13).cells.size == 542
   expect Covering.between(smaller, 500, 13, 16) succeeds
@@ -96,7 +92,7 @@ test "a budget of 500 at level 13 has room for 11 km around Paris, and not for 1
 
 test "a shape that's far over its budget is refused without listing its cells" {
   expect Covering.between(globe(), 500, 29, 29) fails :over_budget(500, 29)
-  expect Covering.between(paris(), 500, 29, 29) fails :over_budget(500, 29)
+  expect Covering.between(around_paris(5000.0), 500, 29, 29) fails :over_budget(500, 29)
   expect Covering.between(Polygon(manhattan()), 500, 29, 29) fails :over_budget(500, 29)
 
   equator = BoundingBox(0.0, -180.0, 0.0, 180.0)

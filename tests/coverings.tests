@@ -6,7 +6,8 @@ import spherecells {
 }
 
 import ../src/samples { Spot, all_cells }
-import ./plain { half_way_around }
+import ./helpers/places { center_of_paris }
+import ./helpers/plain { half_way_around }
 
 // A radius from 0 to half way around the globe, often very close to either end or to the middle.
 data Reach { near: Landmark, fraction: u16, halvings: Halvings }
@@ -88,7 +89,7 @@ test "the whole globe is its six faces" {
 }
 
 test "a point is covered by its finest cell, whatever the budget" {
-  place = Position(48.8566, 2.3522)
+  place = center_of_paris()
   covering = Covering(Circle(place, 0.0), each(6, Int.max_value()), max_level)
   expect covering.cells.map(covered => (covered.cell, covered.is_inside))
     == [(Cell.at(place), false)]

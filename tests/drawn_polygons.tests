@@ -3,9 +3,9 @@ import random
 import spherecells { Edge, Polygon, Position }
 
 import ../src/samples { jittered }
-import ./drawings { Dot, Sheet, do_cross, do_touch, scribble, tidy_scribble }
-import ./plain
-import ./zones { shuffled }
+import ./helpers/drawings { Dot, Sheet, do_cross, do_touch, scribble, tidy_scribble }
+import ./helpers/plain
+import ./helpers/rings as zones { shuffled }
 
 fn line_of(drawing: [List<Dot>], edge: Edge) -> (Dot, Dot) {
   (drawing[edge.from.ring][edge.from.index], drawing[edge.to.ring][edge.to.index])

@@ -2,7 +2,7 @@
 import spherecells { Cell, Level, Position, earth_radius, max_level }
 
 import ../src/samples { Descent, Spot, all_cells, position_of }
-import ./plain
+import ./helpers/plain
 
 // These are from the tests of the S2 library, which has the same projection and curve, and one more
 // level.

@@ -2,8 +2,10 @@
 // could no longer make them.
 import spherecells { BadRadius, Cell, Circle, Covering, Position, PositionError, Side }
 
+import ./helpers/places { around_paris, center_of_paris, louvre }
+
 test "a stored number gives its cell back" {
-  cell = Cell.at(Position(48.8606, 2.3376), 12)
+  cell = Cell.at(louvre(), 12)
   expect Cell.from_id(cell.id) == cell and Cell.from_id(0) is none
   expect cell.face() == 2 and "{cell}" == "2/033303031301"
 }
@@ -30,7 +32,7 @@ test "a user can tell which of a position's numbers was refused" {
 }
 
 test "a circle is covered alike by either call, and its label still builds" {
-  paris = Circle(Position(48.8566, 2.3522), 1500.0)
+  paris = around_paris(1500.0)
   expect Covering(circle: paris, budget: 20, finest_level: 12).cells
     == Covering.of(paris, budget: 20, finest_level: 12).cells
 }
@@ -42,6 +44,6 @@ fn cover_twice(center: Position, radius: F64) -> (Covering, Covering) fails BadR
 }
 
 test "a caller that gives no coarsest level has no failure of a covering to handle" {
-  (one, other) = cover_twice(Position(48.8566, 2.3522), 1500.0)
+  (one, other) = cover_twice(center_of_paris(), 1500.0)
   expect one.cells.size == 6 and other.cells.size == 6
 }

@@ -6,8 +6,8 @@ import spherecells {
 }
 
 import ../src/samples { all_cells, children_of }
-import ./drawings { Sheet, tidy_scribble }
-import ./zones { manhattan }
+import ./helpers/drawings { Sheet, tidy_scribble }
+import ./helpers/places as zones { manhattan }
 
 data Levels { coarsest: Level, finest: Level } where coarsest <= finest
 

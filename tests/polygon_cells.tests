@@ -4,10 +4,9 @@ import random
 import spherecells { Cell, Covering, IdRange, Level, Polygon, Position, Relation }
 
 import ../src/samples { Descent, Spot }
-import ./plain
-import ./zones { manhattan, rewritten, ring }
-
-const micrometer = 1e-6
+import ./helpers/plain { micrometer }
+import ./helpers/places { manhattan }
+import ./helpers/rings { rewritten, ring }
 
 test "a zone's cells are inside or outside as its places are, however it's written" {
   zone = Polygon(each(manhattan(), rewritten(manhattan())))

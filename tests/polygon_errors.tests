@@ -1,12 +1,7 @@
 // Checks which polygons are refused, and what the failure says.
 import spherecells { Corner, Polygon, PolygonError, Position }
 
-import ./zones { positions, ring }
-
-fn refusal(rings: [List<Position>]) -> Text {
-  _ = Polygon(rings) catch e { return "{e}" }
-  "accepted"
-}
+import ./helpers/rings { positions, refusal, ring }
 
 fn far_off() -> List<Position> { ring([(-50, 10), (-50, 11), (-51, 10)]) }
 
@@ -45,7 +40,8 @@ test "an edge can't join opposite points" {
 test "a ring can't enclose half the globe, to within a millionth" {
   half = ring([(0, 0), (0, 120), (0, -120)])
   expect Polygon([half]) fails :half_the_globe(0)
-  expect refusal([far_off(), half]).starts_with("ring 1 encloses half the globe")
+  expect refusal([far_off(), half]) is some(text)
+    and text.starts_with("ring 1 encloses half the globe")
 
   // Lifting one of four corners takes off twice its angle, and a millionth is 360e-6 degrees.
   rest = ring([(0, 90), (0, 180), (0, -90)])
@@ -71,8 +67,10 @@ test "nor can they touch, except at a corner that both list" {
   expect Polygon([square, square]) fails :edges_touch(_, _)
   expect Polygon([square, ring([(0, 0), (0, 4), (-2, 2)])]) fails :edges_touch(_, _)
   expect Polygon([ring([(0, 10), (1, 10), (2, 10)])]) fails :edges_touch(_, _)
-  expect refusal([square, ring([(0, 2), (1, 1), (1, 3)])])
-    .starts_with("ring 0's edge from corner 0 (0, 0) to corner 1 (0, 4) touches ring 1's edge")
+  expect refusal([square, ring([(0, 2), (1, 1), (1, 3)])]) is some(text)
+    and text.starts_with(
+      "ring 0's edge from corner 0 (0, 0) to corner 1 (0, 4) touches ring 1's edge"
+    )
 
   // This corner is just over a micrometer from the equator.
   near = [Position(each(9.1e-12, -9.1e-12), 2.0)].list()

@@ -3,8 +3,9 @@ import math { pi }
 import spherecells { BoundingBox, Polygon, Position }
 
 import ../src/samples { Spot }
-import ./plain
-import ./zones { manhattan, octants, positions, rewritten, ring }
+import ./helpers/plain
+import ./helpers/places { manhattan, octants, whole_degrees }
+import ./helpers/rings { positions, rewritten, ring }
 
 test "a long edge bends away from a parallel" {
   box = BoundingBox(40.0, -60.0, 60.0, 60.0)
@@ -60,11 +61,8 @@ test "a ring encloses its smaller side, even if that's nearly half the globe" {
 
 test "every place at whole degrees is in just one of eight triangles" {
   triangles = octants()
-  for latitude in -90..=90 {
-    for longitude in -179..=180 {
-      place = Position(F64(latitude), F64(longitude))
-      expect triangles.count(triangle => triangle.contains(place)) == 1
-    }
+  for place in whole_degrees() {
+    expect triangles.count(triangle => triangle.contains(place)) == 1
   }
 }
 

@@ -2,8 +2,8 @@
 import random
 import spherecells { BoundingBox, Budget, Cell, Circle, Covering, Level, Polygon, Position, Shape }
 
-import ./drawings { Sheet, blurred, tidy_scribble }
-import ./zones { octants }
+import ./helpers/drawings { Sheet, blurred, tidy_scribble }
+import ./helpers/places as zones { octants, whole_degrees }
 
 // `number` is the place's index in the list that the table was made from.
 data Row { id: Int, number: Int, place: Position }
@@ -60,12 +60,7 @@ test "a scan finds each place in a shape once, and no other" (
 }
 
 test "scans of eight triangles find every place at whole degrees once in all" {
-  var places = List<Position>()
-  for latitude in -90..=90 {
-    for longitude in -179..=180 { places.push(Position(F64(latitude), F64(longitude))) }
-  }
-
-  level = each(29, 5)
+  (places, level) = (whole_degrees(), each(29, 5))
   rows = table_of(places, level)
   found = octants().flat_map(triangle => scan(rows, triangle, 20, level))
   expect found.sorted() == List.filled_by(places.size, number => number)

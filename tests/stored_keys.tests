@@ -5,6 +5,7 @@ import crc
 import spherecells { Cell, Position }
 
 import ../src/samples { corner_latitude, position_of }
+import ./helpers/places { whole_degrees }
 
 // A separate program gave these numbers too, and the checksum for whole degrees. It had S2's
 // formulas, except that a tie between faces goes to the first axis, and not the last.
@@ -60,12 +61,7 @@ test "a place on an edge keeps its number" {
 
 test "every place at whole degrees keeps its number" {
   var ids = List<u8>()
-  for latitude in -90..=90 {
-    for longitude in -180..=180 {
-      ids.put_be64(u64(Cell.at(Position(F64(latitude), F64(longitude))).id))
-    }
-  }
-
+  for place in whole_degrees() { ids.put_be64(u64(Cell.at(place).id)) }
   expect crc.crc32(0, ids) == 0x0be4_d410
 }
 

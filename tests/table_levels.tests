@@ -1,16 +1,17 @@
 // Searches one circle in Paris, in tables that are stored at different levels.
-import spherecells { Cell, Circle, Covering, IdRange, Level, Position }
+import spherecells { Cell, Covering, IdRange, Level, Position }
 
-fn louvre() -> Position { Position(48.8606, 2.3376) }
+import ./helpers/places { around_paris, louvre }
 
-// The Louvre is 1,157 m from the center.
-fn paris() -> Circle { Circle(Position(48.8566, 2.3522), 1500.0) }
+const radius = 1500.0
 
-fn cover_paris(finest_level: Level) -> Covering { Covering(paris(), budget: 20, finest_level) }
+fn cover_paris(finest_level: Level) -> Covering {
+  Covering(around_paris(radius), budget: 20, finest_level)
+}
 
 // Scans as README.md's example does, for a place that's stored under `id`.
 fn times_found(covering: Covering, id: Int, place: Position) -> Int {
-  circle = paris()
+  circle = around_paris(radius)
   covering.ranges()
     .count(range => range.first <= id <= range.last and (range.is_inside or circle.contains(place)))
 }

@@ -5,7 +5,7 @@ import math { tau }
 import random
 import spherecells { Position, earth_radius }
 
-import ../src/samples { Spot }
+import ../../src/samples { Spot }
 import ./plain
 
 // The sheet's unit is from 4 times the globe's radius down to 2 cm.

@@ -3,9 +3,11 @@
 import math { pi }
 import spherecells { Cell, Position, earth_radius }
 
-import ../src/samples { position_of }
+import ../../src/samples { position_of }
 
+// In meters.
 pub const half_way_around = pi * earth_radius
+pub const micrometer = 1e-6
 
 // Returns how far east, north and up `to` is, as seen from `from` on a sphere of radius 1.
 fn seen_from(from: Position, to: Position) -> (F64, F64, F64) {
