@@ -1,9 +1,10 @@
 // Makes, asks and covers polygons with 100,000 corners. It fails if an answer is wrong, or if a
 // border takes 10 seconds.
 import math { tau }
-import spherecells { Cell, Covering, Polygon, Position, max_level }
+import spherecells { Covering, Polygon, Position, max_level }
 
 import ../tests/helpers/rings { positions, refusal }
+import ../tests/helpers/sorted_table { SortedTable, numbers_within }
 
 const corner_count = 100_000
 
@@ -16,28 +17,6 @@ fn ring(radius: fn(Int, F64) -> F64) -> List<Position> {
     r = radius(k, t)
     Position(46.0 + r * t.sin(), 2.0 + r * t.cos())
   })
-}
-
-// Returns how many places of a grid are in the polygon, and checks that a scan would agree.
-fn count_within(corners: List<Position>) -> Int {
-  polygon = Polygon([corners])
-  ranges = Covering.of(polygon, 1000, max_level).ranges()
-  var count = 0
-  for i in 0..=300 {
-    for j in 0..=300 {
-      place = Position(41.5 + 0.03 * F64(i), -2.5 + 0.03 * F64(j))
-      (id, is_inside) = (Cell.at(place).id, polygon.contains(place))
-      is_right = match ranges.get(ranges.partition_point(range => range.last < id)) {
-        some(range) if range.first <= id => not range.is_inside or is_inside
-        else => not is_inside
-      }
-
-      if not is_right { fail Wrong { problem: "a scan is wrong about {place}" } }
-      count += Int(is_inside)
-    }
-  }
-
-  count
 }
 
 // Its long edges run side by side.
@@ -75,18 +54,27 @@ fn plaid() -> List<List<Position>> {
 data Grid { south: F64, west: F64, step: F64, rows: Int, columns: Int }
 
 const world = Grid { south: -89.875, west: -179.875, step: 0.25, rows: 720, columns: 1440 }
+const over_rings = Grid { south: 41.5, west: -2.5, step: 0.03, rows: 301, columns: 301 }
 const over_strips = Grid { south: 45.05, west: 0.0501, step: 0.003, rows: 301, columns: 301 }
 
-fn Grid.count_within(self, rings: [List<Position>]) -> Int {
-  polygon = Polygon(rings)
-  var count = 0
-  for i in 0..@rows {
-    for j in 0..@columns {
-      count += Int(polygon.contains(Position(@south + @step * F64(i), @west + @step * F64(j))))
-    }
-  }
+fn Grid.places(self) -> List<Position> {
+  List.filled_by(@rows * @columns, at => {
+    Position(@south + @step * F64(at / @columns), @west + @step * F64(at % @columns))
+  })
+}
 
-  count
+// Returns how many of the grid's places are in the polygon.
+fn Grid.count_within(self, rings: [List<Position>]) -> Int {
+  numbers_within(Polygon(rings), @places()).size
+}
+
+// Returns how many of them a scan finds, and fails unless those are just the ones in the polygon.
+fn Grid.count_scanned(self, rings: [List<Position>]) -> Int {
+  (polygon, places) = (Polygon(rings), @places())
+  ranges = Covering.of(polygon, 1000, max_level).ranges()
+  found = SortedTable(places, max_level).scan(ranges, polygon)
+  if found != numbers_within(polygon, places) { fail Wrong { problem: "a scan is wrong" } }
+  found.size
 }
 
 fn answers(rings: [List<Position>], places: [(F64, F64)]) -> List<Bool> {
@@ -105,11 +93,11 @@ fn time<E>(name: Str, is_right: fn() -> Bool fails E) {
 
 fn main() {
   wavy = ring((_, t) => 4.0 + 0.2 * (50.0 * t).sin())
-  time("a wavy ring", () => count_within(wavy) == 55_907)
+  time("a wavy ring", () => over_rings.count_scanned([wavy]) == 55_907)
 
   // Its area is pi times its two radii, which is 41,888 of the grid's squares, and which places
   // fall in its thin teeth is much like chance.
-  time("a cog", () => 41_400 <= count_within(cog(3.0)) <= 42_400)
+  time("a cog", () => 41_400 <= over_rings.count_scanned([cog(3.0)]) <= 42_400)
 
   island = positions([(-44.0, -177.0), (-44.0, -176.0), (-43.0, -176.0), (-43.0, -177.0)])
   time("the world and a wavy ring", () => world.count_within([wavy]) == 806)

@@ -1,10 +1,7 @@
 // Tries what the proofs assume of a box, with places that are on its sides and on a cell's edge at
 // once.
+import ../tests/helpers/scenes { box_between }
 import ./samples { Descent, Spot, jittered }
-
-fn box_between(a: Position, b: Position) -> BoundingBox {
-  BoundingBox(min(a.latitude, b.latitude), a.longitude, max(a.latitude, b.latitude), b.longitude)
-}
 
 test "cells agree with a box that has a corner at one of theirs" (spot: Spot, descent: Descent) {
   (corner, other) = (descent.cell().corners()[0], spot.position())

@@ -1,5 +1,7 @@
 // Covers circles with a large budget, and looks up many places in each covering.
-import spherecells { Cell, Circle, Covering, Position, max_level }
+import spherecells { Circle, Covering, Position, max_level }
+
+import ../tests/helpers/sorted_table { SortedTable, numbers_within }
 
 const budget = 200_000
 
@@ -24,19 +26,10 @@ fn check_covering(circle: Circle, covering: Covering) {
   }
 
   // The corners of the covering's cells crowd around the rim, on both sides of it.
-  ranges = covering.ranges()
-  for covered in covering.cells {
-    for corner in covered.cell.corners() {
-      id = Cell.at(corner).id
-      is_right = match ranges.get(ranges.partition_point(range => range.last < id)) {
-        some(range) if range.first <= id => not range.is_inside or circle.contains(corner)
-        else => not circle.contains(corner)
-      }
-
-      if not is_right {
-        fail Wrong { problem: "{corner} is on the wrong side of the rim" }
-      }
-    }
+  corners = covering.cells.flat_map(covered => covered.cell.corners().list())
+  found = SortedTable(corners, max_level).scan(covering.ranges(), circle)
+  if found != numbers_within(circle, corners) {
+    fail Wrong { problem: "a scan is wrong at the rim of the circle around {circle.center}" }
   }
 }
 

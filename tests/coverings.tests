@@ -8,6 +8,7 @@ import spherecells {
 import ../src/samples { Spot, all_cells }
 import ./helpers/places { center_of_paris }
 import ./helpers/plain { half_way_around }
+import ./helpers/sorted_table { times_found }
 
 // A radius from 0 to half way around the globe, often very close to either end or to the middle.
 data Reach { near: Landmark, fraction: u16, halvings: Halvings }
@@ -153,13 +154,6 @@ test "a cell at the finest level asked for, or a finer one, is in the ranges if 
       expect found.map(range => range.is_inside) == holders.map(covered => covered.is_inside)
     }
   }
-}
-
-fn times_found(ranges: [IdRange], circle: Circle, place: Position, level: Level) -> Int {
-  id = Cell.at(place, level).id
-  ranges.count(
-    range => range.first <= id <= range.last and (range.is_inside or circle.contains(place))
-  )
 }
 
 test "a scan of the ranges finds what a look at every place does" (spot: Spot, reach: Reach) {

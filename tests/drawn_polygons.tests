@@ -1,6 +1,6 @@
 // Checks polygons of every size, anywhere on the globe, against drawings on a flat sheet.
 import random
-import spherecells { Edge, Polygon, Position }
+import spherecells { Edge, Polygon }
 
 import ../src/samples { jittered }
 import ./helpers/drawings { Dot, Sheet, do_cross, do_touch, scribble, tidy_scribble }
@@ -63,21 +63,11 @@ test "a polygon contains what its drawing does, and nothing on the far side" (
   }
 }
 
-// These are the corners of a drawing, and many places on its lines.
-fn half_steps(sheet: Sheet, reach: Int) -> List<Position> {
-  var places = List<Position>()
-  for x in -reach..=reach {
-    for y in -reach..=reach { places.push(sheet.place(F64(x) / 2.0, F64(y) / 2.0)) }
-  }
-
-  places
-}
-
 test "how a polygon is written changes no answer, even on its border" (sheet: Sheet, seed: u64) {
   var rng = random.new(seed)
   rings = sheet.rings(tidy_scribble(edit rng))
   (one, other) = (Polygon(rings), Polygon(shuffled(rings, edit rng)))
-  for place in half_steps(sheet, 6) { expect one.contains(place) == other.contains(place) }
+  for place in sheet.half_steps(6) { expect one.contains(place) == other.contains(place) }
 }
 
 test "a place is in just one of the polygons that divide an area" (sheet: Sheet, seed: u64) {
@@ -95,7 +85,7 @@ test "a place is in just one of the polygons that divide an area" (sheet: Sheet,
     }
   }
 
-  for place in half_steps(sheet, 3).flat_map(jittered) {
+  for place in sheet.half_steps(3).flat_map(jittered) {
     expect tiles.count(tile => tile.contains(place)) == 1
   }
 }
@@ -105,7 +95,7 @@ test "so it is if one fills the hole in another" (sheet: Sheet, seed: u64) {
   holes = sheet.rings(tidy_scribble(edit rng))
   frame = sheet.rings([[(-4, -4), (4, -4), (4, 4), (-4, 4)]])
   (outer, inner) = (Polygon(frame + holes), Polygon(holes))
-  for place in half_steps(sheet, 7) { expect outer.contains(place) != inner.contains(place) }
+  for place in sheet.half_steps(7) { expect outer.contains(place) != inner.contains(place) }
 }
 
 // It has enough edges for a deep tree and many anchors.

@@ -1,13 +1,14 @@
 // Searches indexes that can only look up an exact number.
 import random
 import spherecells {
-  BoundingBox, Cell, Circle, CoveredCell, Covering, Level, Polygon, Position, Relation, Shape,
-  max_level,
+  Cell, CoveredCell, Covering, Level, Polygon, Position, Relation, Shape, max_level,
 }
 
 import ../src/samples { all_cells, children_of }
-import ./helpers/drawings { Sheet, tidy_scribble }
+import ./helpers/drawings { Sheet }
 import ./helpers/places as zones { manhattan }
+import ./helpers/scenes { Scene, draw_scene }
+import ./helpers/sorted_table { numbers_within }
 
 data Levels { coarsest: Level, finest: Level } where coarsest <= finest
 
@@ -63,8 +64,7 @@ fn expect_just_the_shape(shape: any Shape, places: [Position], edit rng: random.
     expect Covering.between(shape, needed - 1, coarsest, finest) fails :over_budget(_, _)
   }
 
-  inside =
-    List.filled_by(places.size, number => number).filter(number => shape.contains(places[number]))
+  inside = numbers_within(shape, places)
   for spare in [0, 2, 40] {
     budget = max(needed, 6) + spare
     covering = Covering.between(shape, budget, coarsest, finest)
@@ -76,12 +76,10 @@ fn expect_just_the_shape(shape: any Shape, places: [Position], edit rng: random.
 
 test "lookups find each place in a shape once, and no other" (sheet: Sheet, seed: u64) {
   var rng = random.new(seed)
-  places = List.filled_by(225, at => sheet.place(F64(at % 15 - 7) / 2.0, F64(at / 15 - 7) / 2.0))
-  (a, b) = (places[rng.below(225)], places[rng.below(225)])
-  (south, north) = (min(a.latitude, b.latitude), max(a.latitude, b.latitude))
-  expect_just_the_shape(Circle(a, a.distance_to(b)), places, edit rng)
-  expect_just_the_shape(BoundingBox(south, a.longitude, north, b.longitude), places, edit rng)
-  expect_just_the_shape(Polygon(sheet.rings(tidy_scribble(edit rng))), places, edit rng)
+  Scene { places, circle, box, rings } = draw_scene(sheet, edit rng)
+  expect_just_the_shape(circle, places, edit rng)
+  expect_just_the_shape(box, places, edit rng)
+  expect_just_the_shape(Polygon(rings), places, edit rng)
 }
 
 test "an index of one level finds what's in a zone and on its island, and not what's in its park" {

@@ -2,18 +2,12 @@
 import spherecells { Cell, Covering, IdRange, Level, Position }
 
 import ./helpers/places { around_paris, louvre }
+import ./helpers/sorted_table { times_found }
 
 const radius = 1500.0
 
 fn cover_paris(finest_level: Level) -> Covering {
   Covering(around_paris(radius), budget: 20, finest_level)
-}
-
-// Scans as README.md's example does, for a place that's stored under `id`.
-fn times_found(covering: Covering, id: Int, place: Position) -> Int {
-  circle = around_paris(radius)
-  covering.ranges()
-    .count(range => range.first <= id <= range.last and (range.is_inside or circle.contains(place)))
 }
 
 test "a table at level 12 is searched with cells of level 12" {
@@ -26,7 +20,7 @@ test "a table at level 12 is searched with cells of level 12" {
     IdRange { first: 1_295_238_372_695_998_465, last: 1_295_238_475_775_213_567, is_inside: false },
   ]
 
-  expect times_found(covering, id, louvre()) == 1
+  expect times_found(covering.ranges(), around_paris(radius), louvre(), 12) == 1
 }
 
 test "a key that's made with no level is found at level 29" {
@@ -34,7 +28,7 @@ test "a key that's made with no level is found at level 29" {
   expect id == 1_295_237_383_339_353_195
   expect covering.cells.size == 20 and covering.cells.count(covered => covered.is_inside) == 2
   expect covering.ranges().size == 12
-  expect times_found(covering, id, louvre()) == 1
+  expect times_found(covering.ranges(), around_paris(radius), louvre(), 29) == 1
 }
 
 test "a table of mixed levels is searched at its coarsest" {
@@ -46,7 +40,7 @@ test "a table of mixed levels is searched at its coarsest" {
   )
   (id, covering) = (Cell.at(place, level).id, cover_paris(12))
   expect covering.ranges().find_where(range => range.first <= id <= range.last) == range_at
-  expect times_found(covering, id, place) == times
+  expect times_found(covering.ranges(), around_paris(radius), place, level) == times
 }
 
 test "a table at level 0 is searched by whole faces" {
@@ -60,5 +54,5 @@ test "a table at level 0 is searched by whole faces" {
 
 // README.md warns of this, since the package never sees the table.
 test "a level that's finer than the table's loses the Louvre" {
-  expect times_found(cover_paris(29), Cell.at(louvre(), 12).id, louvre()) == 0
+  expect times_found(cover_paris(29).ranges(), around_paris(radius), louvre(), 12) == 0
 }

@@ -23,6 +23,17 @@ pub fn Sheet.rings(self, drawing: [List<Dot>]) -> List<List<Position>> {
   drawing.map(dots => dots.map(((x, y)) => @place(F64(x), F64(y))))
 }
 
+// Returns a square grid of places, `reach` half units each way from the middle. They take in the
+// corners of a drawing, and many places on its lines.
+pub fn Sheet.half_steps(self, reach: Int) -> List<Position> {
+  var places = List<Position>()
+  for x in -reach..=reach {
+    for y in -reach..=reach { places.push(@place(F64(x) / 2.0, F64(y) / 2.0)) }
+  }
+
+  places
+}
+
 // Draws a few short rings on a grid so small that they often share corners, touch or cross. No
 // corner is repeated at once.
 pub fn scribble(edit rng: random.Rng) -> List<List<Dot>> {
