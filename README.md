@@ -160,7 +160,7 @@ A place right on an edge or a corner may be in or out. But where polygons divide
 
 An `Edge` runs `from` one `Corner` `to` another, and a `Corner` has the `ring` and the `index` at which you gave it, counted from 0, and its `position`. The failure prints as, for instance, "ring 0's edge from corner 1 (0, 2) to corner 2 (2, 2) crosses ring 1's edge from corner 0 (1, 1) to corner 1 (1, 3)".
 
-There's no limit on rings or corners. In bench/long_border.stet, making a border of 100,000 corners, asking it of 90,601 places and covering it with 1,000 cells took 0.3 s and 125 MB. A cog, a star, a spiral or thin strips with as many corners take about as long, and up to 150 MB. `contains` took 1 or 2 µs on average, for places near such a border or far from it, wherever its rings start. Rings that all meet at one corner take time by the square of their number, and 3,000 of them took just over a second to make. Asking about that very corner looks at them all.
+There's no limit on rings or corners. In test/long_borders.sh, making a border of 100,000 corners, asking it of 90,601 places and covering it with 1,000 cells took 0.3 s and 125 MB. A cog, a star, a spiral or thin strips with as many corners take about as long, and up to 150 MB. `contains` took 1 or 2 µs on average, for places near such a border or far from it, wherever its rings start. Rings that all meet at one corner take time by the square of their number, and 3,000 of them took just over a second to make. Asking about that very corner looks at them all.
 
 ## What's proved
 - `Position` and `Circle` refuse just the numbers that the table above says. A position keeps its latitude, and away from the poles it keeps a longitude that needn't wrap. A pole's longitude is 0, and equal positions are the same to the bit, so they have the same cells.
@@ -199,7 +199,7 @@ The prover can't follow sines and cosines. So that part of the geometry is teste
 - Which places a polygon contains, which polygons are refused, and that a failure names the right corners. tests/drawn_polygons.tests checks those against exact drawings on a flat sheet, at any size and anywhere on the globe.
 - That polygons which divide an area have each place in exactly one, and that no answer depends on where a ring starts, which way it runs or the order of the rings. tests/close_corners.tests tries those with corners that are a rounding error apart.
 - That a box is one meridian if east minus west is -360.
-- That a border of 100,000 corners takes under 10 seconds to make, ask and cover. test/long_border.sh tries some fixed ones, and test/drawn_borders.sh draws eight awkward kinds, with places all over the globe.
+- That a border of 100,000 corners takes under 10 seconds to make, ask and cover. test/long_borders.sh tries some fixed ones, and draws eight awkward kinds, with places all over the globe.
 - That distances are right, and so is `circle.contains`. That a longitude wraps without rounding, so that a place on the date line has one cell however it's written.
 - That stored numbers keep matching. tests/stored_keys.tests pins those of 38 places on edges and of every place at whole degrees, and pins 1,296 crossings of edges to the last bit. The numbers match S2's at nine other places.
 - How closely a covering fits, and that one with no coarsest level never splits a cell that's really inside a circle.

@@ -1,11 +1,9 @@
 // Covers circles with a large budget, and looks up many places in each covering.
 import spherecells { Circle, Covering, Position, max_level }
 
-import ../tests/helpers/sorted_table { SortedTable, numbers_within }
+import ../tests/helpers/checks { Wrong, checked_scan }
 
 const budget = 200_000
-
-data Wrong { problem: Text }
 
 fn check_circle(circle: Circle) { check_covering(circle, Covering(circle, budget, max_level)) }
 
@@ -27,10 +25,7 @@ fn check_covering(circle: Circle, covering: Covering) {
 
   // The corners of the covering's cells crowd around the rim, on both sides of it.
   corners = covering.cells.flat_map(covered => covered.cell.corners().list())
-  found = SortedTable(corners, max_level).scan(covering.ranges(), circle)
-  if found != numbers_within(circle, corners) {
-    fail Wrong { problem: "a scan is wrong at the rim of the circle around {circle.center}" }
-  }
+  _ = checked_scan(covering, circle, corners)
 }
 
 fn main() {

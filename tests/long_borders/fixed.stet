@@ -1,14 +1,12 @@
-// Makes, asks and covers polygons with 100,000 corners. It fails if an answer is wrong, or if a
-// border takes 10 seconds.
+// Long borders whose answers are known.
 import math { tau }
 import spherecells { Covering, Polygon, Position, max_level }
 
-import ../tests/helpers/rings { positions, refusal }
-import ../tests/helpers/sorted_table { SortedTable, numbers_within }
+import ../../tests/helpers/checks { Wrong, check_time, checked_scan }
+import ../../tests/helpers/rings { positions, refusal }
+import ../../tests/helpers/sorted_table { numbers_within }
 
 const corner_count = 100_000
-
-data Wrong { problem: Text }
 
 // `radius` takes a corner's number and its angle, and gives degrees.
 fn ring(radius: fn(Int, F64) -> F64) -> List<Position> {
@@ -70,11 +68,8 @@ fn Grid.count_within(self, rings: [List<Position>]) -> Int {
 
 // Returns how many of them a scan finds, and fails unless those are just the ones in the polygon.
 fn Grid.count_scanned(self, rings: [List<Position>]) -> Int {
-  (polygon, places) = (Polygon(rings), @places())
-  ranges = Covering.of(polygon, 1000, max_level).ranges()
-  found = SortedTable(places, max_level).scan(ranges, polygon)
-  if found != numbers_within(polygon, places) { fail Wrong { problem: "a scan is wrong" } }
-  found.size
+  polygon = Polygon(rings)
+  checked_scan(Covering.of(polygon, 1000, max_level), polygon, @places())
 }
 
 fn answers(rings: [List<Position>], places: [(F64, F64)]) -> List<Bool> {
@@ -88,10 +83,10 @@ fn time<E>(name: Str, is_right: fn() -> Bool fails E) {
 
   took = Clock.monotonic() - start
   Console.print("{name} took {took}")
-  if took >= 10s { fail Wrong { problem: "{name} is too slow" } }
+  check_time(name, took)
 }
 
-fn main() {
+pub fn try_borders() {
   wavy = ring((_, t) => 4.0 + 0.2 * (50.0 * t).sin())
   time("a wavy ring", () => over_rings.count_scanned([wavy]) == 55_907)
 

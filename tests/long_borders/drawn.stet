@@ -1,14 +1,12 @@
-// Draws awkward borders of about 100,000 corners, at any size and anywhere on the globe. It fails
-// if an answer is wrong, or if making, asking and covering one of them takes 10 seconds. To draw
-// others, pass a seed.
+// Draws awkward borders at any size and anywhere on the globe, and checks them against the drawing.
 import math { tau }
 import random { Rng }
 import spherecells { Covering, Polygon, Position, max_level }
 
+import ../../tests/helpers/checks { Wrong, check_time }
+
 const corner_count = 100_000
 const places_of_each_kind = 40_000
-
-data Wrong { problem: Text }
 
 // A place on a flat sheet. A drawing is within about 1 of the sheet's middle.
 type Dot = (F64, F64)
@@ -138,7 +136,7 @@ fn try_border(pattern: Pattern, edit rng: Rng) {
   Console.print(
     "{pattern}: made in {made - start}, {count} places in {asked - made}, {cells} cells in {end - asked}"
   )
-  if end - start >= 10s { fail Wrong { problem: "{pattern} is too slow" } }
+  check_time(pattern.name, end - start)
 
   for _ in 0..300 {
     dot = polar(rng.float(), rng.float())
@@ -148,12 +146,7 @@ fn try_border(pattern: Pattern, edit rng: Rng) {
   }
 }
 
-fn main() {
-  seed = match Env.args() {
-    [text] => text.to_u64() else fail Wrong { problem: "a seed is a whole number" }
-    else => 1
-  }
-
+pub fn try_borders(seed: u64) {
   var rng = random.new(seed)
   for pattern in Pattern.all { try_border(pattern, edit rng) }
 }
