@@ -7,7 +7,7 @@ import ./polygon_error { PolygonError }
 import ./ring { Ring }
 
 // A bridge closes the gap between two links, within a joint.
-type Segment = link(Link) | bridge(Arc)
+type Segment = link(read Link) | bridge(Arc)
 
 fn Segment.arc(self) -> Arc {
   match self {

@@ -21,8 +21,12 @@ pub fn Interior.new(ring: Ring) -> Interior fails PolygonError {
   var arcs = List<Arc>(), slivers = List<[Point; 3]>()
   for at, link in ring.links {
     next = ring.start_after(at)
-    arcs.push(Arc(link.arc.from, next))
-    if link.arc.to != next { slivers.push([link.arc.from, link.arc.to, next]) }
+    if link.arc.to == next {
+      arcs.push(link.arc)
+    } else {
+      arcs.push(Arc(link.arc.from, next))
+      slivers.push([link.arc.from, link.arc.to, next])
+    }
   }
 
   // The area on the left is half the globe, less however much the ring turns left in all.

@@ -44,7 +44,8 @@ fn is_short(arc: Arc) -> Bool {
   (arc.end - arc.start).length() * earth_radius <= widest_joint
 }
 
-// Follows a short edge to its end. A ring may go back and forth between a joint's two corners.
+// Follows a short edge to its end. A ring may repeat a corner at once, or go back and forth between
+// a joint's two.
 fn Leg.go_on(edit self, edge: Edge, to: Point) {
   if @end.one == @end.other {
     @end.other = to
@@ -55,4 +56,4 @@ fn Leg.go_on(edit self, edge: Edge, to: Point) {
 
 pub fn whole_arc(edge: Edge) -> Arc { Arc(point_of(edge.from), point_of(edge.to)) }
 
-pub fn point_of(corner: Corner) -> Point { Point.toward(corner.position.direction()) }
+fn point_of(corner: Corner) -> Point { Point.toward(corner.position.direction()) }

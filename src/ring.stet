@@ -1,6 +1,6 @@
 // One ring of a polygon, and the faults that it can have by itself.
 import ./arc { Arc }
-import ./joint { Joint, Leg, legs_of, point_of }
+import ./joint { Joint, Leg, legs_of }
 import ./link { Link }
 import ./midpoint { half_way }
 import ./point { Point }
@@ -25,13 +25,14 @@ pub fn Ring.new(number: Int, positions: [Position]) -> Ring fails PolygonError {
   Ring { number, links: links_of(legs) }
 }
 
-// There's no edge to a corner that's repeated at once, or from a last one that repeats the first.
 fn listed_edges(ring: Int, positions: [Position]) -> List<Edge> {
-  corners =
-    List.filled_by(positions.size, index => Corner { ring, index, position: positions[index] })
-  corners
-    .map(from => Edge { from, to: corners[(from.index + 1) % corners.size] })
-    .filter(edge => point_of(edge.from) != point_of(edge.to))
+  List.filled_by(positions.size, index => {
+    next = (index + 1) % positions.size
+    Edge {
+      from: Corner { ring, index, position: positions[index] },
+      to: Corner { ring, index: next, position: positions[next] },
+    }
+  })
 }
 
 // Fails with the first fault on the way around, from the joint that the first leg starts at.

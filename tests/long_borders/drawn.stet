@@ -3,7 +3,7 @@ import math { tau }
 import random { Rng }
 import spherecells { Covering, Polygon, Position, max_level }
 
-import ../../tests/helpers/checks { Wrong, check_time }
+import ../helpers/checks { Wrong, check_time }
 
 const corner_count = 100_000
 const places_of_each_kind = 40_000

@@ -2,9 +2,9 @@
 import math { tau }
 import spherecells { Covering, Polygon, Position, max_level }
 
-import ../../tests/helpers/checks { Wrong, check_time, checked_scan }
-import ../../tests/helpers/rings { positions, refusal }
-import ../../tests/helpers/sorted_table { numbers_within }
+import ../helpers/checks { Wrong, check_time, checked_scan }
+import ../helpers/rings { positions, refusal }
+import ../helpers/sorted_table { numbers_within }
 
 const corner_count = 100_000
 

@@ -1,6 +1,6 @@
 // Makes, asks and covers polygons with about 100,000 corners. It fails if an answer is wrong, or if
 // a border takes too long. To draw other borders, pass a seed.
-import ../../tests/helpers/checks { Wrong }
+import ../helpers/checks { Wrong }
 import ./drawn
 import ./fixed
 
