@@ -62,6 +62,8 @@ fn Draft.of_coarsest(shape: any Shape, budget: Budget, levels: Levels) -> Draft?
   var draft = Draft { levels }, cell = Cell.of_face(0)
   loop {
     invariant draft.levels == levels and cell.level() <= levels.coarsest
+
+    // What the walk has passed is rightly judged, within the budget, and covered.
     invariant draft.is_sound(shape) and draft.size() <= budget
     invariant draft.is_cover_below(shape, cell.first_id())
     invariant draft.size() <= touched_below(shape, levels.coarsest, cell.first_id())
