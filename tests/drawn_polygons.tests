@@ -5,7 +5,7 @@ import spherecells { Edge, Polygon }
 import ../src/samples { jittered }
 import ./helpers/drawings { Dot, Sheet, do_cross, do_touch, scribble, tidy_scribble }
 import ./helpers/plain
-import ./helpers/rings as zones { shuffled }
+import ./helpers/rings { shuffled }
 
 fn line_of(drawing: [List<Dot>], edge: Edge) -> (Dot, Dot) {
   (drawing[edge.from.ring][edge.from.index], drawing[edge.to.ring][edge.to.index])

@@ -6,7 +6,7 @@ import spherecells {
 
 import ../src/samples { all_cells, children_of }
 import ./helpers/drawings { Sheet }
-import ./helpers/places as zones { manhattan }
+import ./helpers/places { manhattan }
 import ./helpers/scenes { Scene, draw_scene }
 import ./helpers/sorted_table { numbers_within }
 
