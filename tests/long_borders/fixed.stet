@@ -3,6 +3,7 @@ import math { tau }
 import spherecells { Covering, Polygon, Position, max_level }
 
 import ../helpers/checks { Wrong, check_time, checked_scan }
+import ../helpers/many_rings { fan, squares }
 import ../helpers/rings { positions, refusal }
 import ../helpers/sorted_table { numbers_within }
 
@@ -77,9 +78,13 @@ fn answers(rings: [List<Position>], places: [(F64, F64)]) -> List<Bool> {
   positions(places).map(place => polygon.contains(place))
 }
 
+fn check(name: Str, is_right: Bool) {
+  if not is_right { fail Wrong { problem: "{name} gave a wrong answer" } }
+}
+
 fn time<E>(name: Str, is_right: fn() -> Bool fails E) {
   start = Clock.monotonic()
-  if not is_right() { fail Wrong { problem: "{name} gave a wrong answer" } }
+  check(name, is_right())
 
   took = Clock.monotonic() - start
   Console.print("{name} took {took}")
@@ -108,4 +113,26 @@ pub fn try_borders() {
   near_strip = [(0.005, 1e-7), (0.005, 3e-7)]
   time("ragged strips", () => answers(ragged_strips(), near_strip) == [true, false])
   time("refusing a plaid", () => refusal(plaid()) is not none)
+}
+
+// These have no time limit, since a fan takes time by the square of its number of rings.
+pub fn try_many_rings() {
+  near_large = [(46.0008, 5.99), (46.002, 5.99), (51.0, 2.0)]
+  check("a large fan", answers(fan(10_000), near_large) == [true, false, false])
+
+  small = fan(3333)
+  near_small = [(46.002, 5.99), (46.006, 5.99), (51.0, 2.0)]
+  check("a small fan", answers(small, near_small) == [true, false, false])
+
+  spoke = "edge from corner 0 (46, 2) to corner 1 (46, 6)"
+  touch = "ring 0's {spoke} touches ring 3333's {spoke}"
+  check("a fan with a ring twice", refusal(small + [small[0]]) == touch)
+
+  thorn = positions([(46.002, 5.99), (46.0, 7.0), (46.004, 7.0)])
+  crossing = "ring 0's edge from corner 1 (46, 6) to corner 2 {small[0][2]} crosses "
+    + "ring 3333's edge from corner 0 (46.002, 5.99) to corner 1 (46, 7)"
+  check("a fan with a ring across its rim", refusal(small + [thorn]) == crossing)
+
+  near_square = [(45.002, 0.002), (45.007, 0.007)]
+  check("squares", answers(squares(25_000), near_square) == [true, false])
 }

@@ -1,4 +1,4 @@
-// Makes, asks and covers polygons with about 100,000 corners. It fails if an answer is wrong, or if
+// Makes, asks and covers polygons with up to 100,000 corners. It fails if an answer is wrong, or if
 // a border takes too long. To draw other borders, pass a seed.
 import ../helpers/checks { Wrong }
 import ./drawn
@@ -12,4 +12,5 @@ fn main() {
 
   fixed.try_borders()
   drawn.try_borders(seed)
+  fixed.try_many_rings()
 }

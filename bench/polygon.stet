@@ -1,0 +1,24 @@
+// Makes one polygon, for `stet profile` to time. Its arguments say which, as in `fan 3333`.
+import spherecells { Position }
+
+import ../tests/helpers/checks { Wrong }
+import ../tests/helpers/many_rings { fan, squares }
+import ../tests/helpers/rings { refusal }
+
+fn rings_for(words: [Text]) -> List<List<Position>> {
+  match words {
+    ["fan", count] => fan(count_of(count))
+    ["squares", count] => squares(count_of(count))
+    else => fail Wrong { problem: "no such polygon" }
+  }
+}
+
+fn count_of(word: Str) -> Size {
+  number = word.to_int() else fail Wrong { problem: "a count is a whole number" }
+  Size.of(number) else fail Wrong { problem: "that count is out of range" }
+}
+
+fn main() {
+  rings = rings_for(Env.args().map(word => "{word}"))
+  Console.print(refusal(rings) else "made")
+}
