@@ -12,7 +12,7 @@ const places_of_each_kind = 40_000
 type Dot = (F64, F64)
 type Drawing = List<List<Dot>>
 
-type Pattern = star | rays | strips | nest | spiral | turbine | islands | fans
+pub type Pattern = star | rays | strips | nest | spiral | turbine | islands | fans
 
 fn draw(pattern: Pattern, edit rng: Rng) -> Drawing {
   match pattern {
@@ -107,6 +107,12 @@ fn Sheet.place(self, dot: Dot) -> Position {
 }
 
 fn anywhere(edit rng: Rng) -> Position { Position(180.0 * rng.float() - 90.0, 360.0 * rng.float()) }
+
+// Returns one border of a pattern, for a bench to time.
+pub fn any_border(pattern: Pattern, edit rng: Rng) -> List<List<Position>> {
+  (drawing, sheet) = (draw(pattern, edit rng), any_sheet(edit rng))
+  drawing.map(dots => dots.map(dot => sheet.place(dot)))
+}
 
 fn try_border(pattern: Pattern, edit rng: Rng) {
   (drawing, sheet) = (draw(pattern, edit rng), any_sheet(edit rng))

@@ -42,7 +42,7 @@ fn ragged_strips() -> List<List<Position>> {
 }
 
 // Half of its strips cross the other half.
-fn plaid() -> List<List<Position>> {
+pub fn plaid() -> List<List<Position>> {
   List.filled_by(25_000, k => {
     (x, d) = (4e-5 * F64(k), 1e-5)
     strip = [(0.0, x), (0.0, x + d), (1.0, x + d), (1.0, x)]
