@@ -7,7 +7,10 @@ import ./polygon_error { PolygonError }
 import ./ring { Ring }
 
 // A bridge closes the gap between two links, within a joint.
-type Segment = link(read Link) | bridge(Arc)
+//
+// A segment has its own copy of its link. Where many rings meet, the check reads links in no order,
+// so following a borrow would mean a second wait for memory for each pair.
+type Segment = link(Link) | bridge(Arc)
 
 fn Segment.arc(self) -> Arc {
   match self {
