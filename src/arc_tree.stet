@@ -19,8 +19,11 @@ import ./point { Point }
 
 const most_in_a_leaf = 8
 
-// A tree with more nodes than this for each arc is overgrown. Even awkward borders take under 2,
-// but arcs that cross can take nodes by the square of their number.
+// Even awkward borders take fewer nodes than this for each arc.
+const ample_nodes_per_arc = 2
+
+// A tree with more than this is overgrown. Arcs that cross can take nodes by the square of their
+// number.
 const overgrown_nodes_per_arc = 3
 
 pub type ArcTree {
@@ -56,6 +59,7 @@ data Entry { number: Int, arc: Arc }
 pub fn ArcTree.new<E>(arcs: [Arc], on_overgrowth: fn([Int]) fails E) -> ArcTree fails E {
   // The seed changes no answer, except which of a border's several faults is found first.
   var builder = Builder { arcs, rng: random.new(0) }
+  builder.nodes.reserve(ample_nodes_per_arc * arcs.size)
   builder.add(pieces_of(arcs), Vec3.zero(), on_overgrowth)
   ArcTree { nodes: take builder.nodes, anchors: take builder.anchors }
 }

@@ -23,6 +23,7 @@ pub data Piece { number: Int, normal: Vec3<F64>, start: Vec3<F64>, end: Vec3<F64
 // overhang hides much of the globe.
 pub fn pieces_of(arcs: [Arc]) -> List<Piece> {
   var pieces = List<Piece>()
+  pieces.reserve(arcs.size)
   for number, arc in arcs {
     whole = Piece { number, normal: arc.normal, start: arc.start, end: arc.end }
     if arc.start.dot(arc.end) >= 0.0 {
