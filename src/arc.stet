@@ -36,6 +36,14 @@ pub fn Arc.separates(self, one: Point, other: Point) -> Bool {
     and side_of_nudged_path(one, other, @to) == -turn
 }
 
+// It's false only of an arc that's well to one side of this one's great circle, so never of one
+// that crosses this one or comes within the margin. A second margin is left for rounding.
+pub fn Arc.may_meet(self, other: Arc) -> Bool {
+  (start, end) = (@normal.dot(other.start), @normal.dot(other.end))
+  leeway = 2.0 * margin
+  (start <= leeway or end <= leeway) and (start >= -leeway or end >= -leeway)
+}
+
 // Says whether a unit vector is within the margin of the arc.
 pub fn Arc.is_near(self, direction: Vec3<F64>) -> Bool {
   @normal.dot(direction).abs() <= margin and @is_beside(direction)

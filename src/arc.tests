@@ -30,3 +30,9 @@ test "what's near an arc is within a micrometer, however short the arc is" {
 
   expect not arc.is_near(at(0.0, each(-9e-12, length + 9e-12)).direction())
 }
+
+test "an arc that stays two micrometers to one side of another can't meet it" {
+  (equator, sign) = (Arc(at(0.0, 0.0), at(0.0, 10.0)), each(1.0, -1.0))
+  expect not equator.may_meet(Arc(at(sign * 18e-12, 5.0), at(sign, 5.0)))
+  expect equator.may_meet(Arc(at(sign * 4.5e-12, 5.0), at(sign, 5.0)))
+}

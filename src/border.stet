@@ -42,7 +42,10 @@ fn check_all(segments: [Segment], tree: ArcTree) fails PolygonError {
     :link(link) = segment else continue
     tree.visit(
       fence => fence.may_meet_path(link.arc.start, link.arc.end),
-      (later, _) => if number < later { check_pair(segment, segments[later]) },
+      (later, arc) => {
+        // The tree's arc is at hand, and rules out many pairs without a look at the other link.
+        if number < later and link.arc.may_meet(arc) { check_pair(segment, segments[later]) }
+      },
     )
   }
 }
